@@ -1,0 +1,15 @@
+# Notes
+
+## Open questions about the spec
+- Does a summary replace its own node, or only what's below it? "Entire branches" is read as the node and all of its descendants.
+- Should a summary that isn't cheaper than its branch be refused? It's accepted, since it does no harm: it's only used where it gives the best result.
+- May a value be negative? It may, as for a prerequisite with a drawback. A cost or a budget may not.
+- Must the root be kept? No. If nothing worth having fits, the trimmed tree is empty.
+
+## Rules that must always hold
+1. Nothing is kept or summarized unless its parent is kept.
+2. A summary never appears along with anything that it replaces.
+3. What I get never costs more than my budget, and its stated cost and value are its real ones.
+4. No other way of trimming the tree within my budget is worth more.
+5. A larger budget never gives me a lower value.
+6. The budgets that are listed are exactly those at which a better result becomes possible.
