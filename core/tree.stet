@@ -1,0 +1,34 @@
+// The tree that a caller gives, and what makes one acceptable.
+
+// A stand-in for a whole branch: a node and everything below it.
+pub data Summary { cost: Int, value: Int }
+
+// A tree is a list of nodes. `parent` is the index of an earlier node, or none for a root.
+// `cost` and `value` are the node's own, and don't include its children's.
+pub data Node { parent: Int? = none, cost: Int, value: Int, summary: Summary? = none }
+
+// Why a tree was refused. A case's number is the index of the node at fault.
+pub type TreeError = bad_parent(Int) | negative_cost(Int) | values_too_large
+
+pub TreeError is Shown {
+  fn text(self) -> Text {
+    match self {
+      :bad_parent(index) => "the parent of node {index} isn't an earlier node"
+      :negative_cost(index) => "node {index} or its summary has a negative cost"
+      :values_too_large => "the values add up to more than {Int.max_value()}"
+    }
+  }
+}
+
+pub fn check(nodes: [Node]) fails TreeError {
+  var total = 0
+  for index, node in nodes {
+    if node.parent is some(parent) and not 0 <= parent < index { fail :bad_parent(index) }
+    if node.cost < 0 { fail :negative_cost(index) }
+    if node.summary is some(summary) and summary.cost < 0 { fail :negative_cost(index) }
+    total = total.checked_add(node.greatest_value()) else fail :values_too_large
+  }
+}
+
+// The most that this node can add to a result, whether it's kept, summarized or dropped.
+fn Node.greatest_value(self) -> Int { max(max(@value, @summary?.value else 0), 0) }

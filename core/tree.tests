@@ -1,0 +1,30 @@
+const root = Node { cost: 1, value: 1 }
+
+test "no nodes, several roots, free nodes and negative values are all accepted" {
+  check([])
+  check([root, root, Node { parent: 0, cost: 0, value: Int.min_value() }])
+}
+
+test "a parent has to be an earlier node" {
+  child = Node { parent: each(-1, 1, 2, 99), cost: 1, value: 1 }
+  expect check([root, child, root]) fails :bad_parent(1)
+}
+
+test "a cost can't be negative" {
+  expect check([root, Node { cost: -1, value: 1 }]) fails :negative_cost(1)
+  expect check([Node { ..root, summary: Summary { cost: -1, value: 1 } }]) fails :negative_cost(0)
+}
+
+test "the values have to fit in an Int together" {
+  largest = Int.max_value()
+  check([root, Node { cost: 1, value: largest - 1 }])
+  expect check([root, Node { cost: 1, value: largest }]) fails :values_too_large
+
+  summarized = Node { ..root, summary: Summary { cost: 0, value: largest } }
+  expect check([root, summarized]) fails :values_too_large
+
+  // A negative value makes no room, since its node may be dropped.
+  expect check([Node { cost: 1, value: -9 }, root, summarized]) fails :values_too_large
+}
+
+expect "{TreeError.bad_parent(3)}" == "the parent of node 3 isn't an earlier node"
