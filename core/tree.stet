@@ -7,6 +7,9 @@ pub data Summary { cost: Int, value: Int }
 // `cost` and `value` are the node's own, and don't include its children's.
 pub data Node { parent: Int? = none, cost: Int, value: Int, summary: Summary? = none }
 
+// What becomes of a node. The nodes below a summarized one are dropped.
+pub type Choice = kept | summarized | dropped
+
 // Why a tree was refused. A case's number is the index of the node at fault.
 pub type TreeError = bad_parent(Int) | negative_cost(Int) | values_too_large
 
