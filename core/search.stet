@@ -1,0 +1,39 @@
+// Combines the tables of a whole tree, from the last line of its outline to the first, so that
+// children come before their parent.
+//
+// The table for a line covers all that follows it, and not just its own branch. A node then only
+// has to merge tables, which takes linear time. Sharing a budget between the separate tables of two
+// siblings would take quadratic time.
+
+import ./outline { Outline }
+import ./tables { Decision, Step, combine }
+import ./tree { Node }
+
+pub data Solution {
+  // The table for the whole tree.
+  steps: List<Step>,
+  // For each line, what to do with its node, by the budget that's left when it's reached.
+  decisions: List<List<Decision>>,
+}
+
+pub fn solve(nodes: [Node], outline: Outline, max_budget: Int) -> Solution {
+  var decisions = List.filled(nodes.size, List<Decision>())
+  var steps_from = List.filled(nodes.size + 1, List<Step>())
+  steps_from[nodes.size] = [Step { budget: 0, value: 0 }]
+
+  for line in reverse 0..nodes.size {
+    index = outline.order[line]
+    node = nodes[index]
+    end = outline.spans[index].end
+    combined = combine(node, steps_from[line + 1], steps_from[end], max_budget)
+    steps_from[line] = take combined.steps
+    decisions[line] = take combined.decisions
+
+    // Tables are large, so one is only kept while the branch of an ancestor ends at its line.
+    if line + 1 < end { steps_from[line + 1] = [] }
+    is_last_child = node.parent is some(parent) and outline.spans[parent].end == end
+    if not is_last_child { steps_from[end] = [] }
+  }
+
+  Solution { steps: steps_from[0], decisions }
+}
