@@ -7,19 +7,35 @@ import ./core/outline { Outline }
 import ./core/search
 import ./core/tables
 import ./core/tree
+import ./core/trimming
 
 pub type Node = tree.Node
 pub type Summary = tree.Summary
 pub type TreeError = tree.TreeError
 pub type Step = tables.Step
+pub type Choice = tree.Choice
+pub type Part = trimming.Part
+pub type Trimmed = trimming.Trimmed
 
 pub type Budget = Int where it >= 0
 
 // The best way to trim one tree, for every budget up to `max_budget`.
 pub type Plan {
+  pub readonly nodes: List<Node>,
   pub readonly max_budget: Budget,
   // Budget 0, and then each budget at which a greater value becomes possible, in rising order.
   pub readonly steps: List<Step>,
+  outline: Outline,
+  decisions: List<List<tables.Decision>>,
+}
+
+// A plan was asked about a budget that it doesn't cover, where its answer might not be the best.
+pub data BeyondPlan { budget: Int, max_budget: Int }
+
+pub BeyondPlan is Shown {
+  fn text(self) -> Text {
+    "a budget of {@budget} is above the plan's max_budget, {@max_budget}"
+  }
 }
 
 // Its time grows with the number of nodes times the number of steps, so give a large tree the
@@ -28,7 +44,17 @@ export fn Plan.new(nodes: [Node], max_budget: Budget = Int.max_value()) -> Plan 
   tree.check(nodes)
   outline = Outline(nodes)
   solution = search.solve(nodes, outline, max_budget)
-  Plan { max_budget, steps: solution.steps }
+  Plan { nodes, max_budget, steps: solution.steps, outline, decisions: solution.decisions }
+}
+
+// The most valuable trimmed tree within a budget, and the cheapest one if several are worth as
+// much.
+export fn Plan.trim(self, budget: Budget) -> Trimmed fails BeyondPlan {
+  if budget > @max_budget { fail BeyondPlan { budget, max_budget: @max_budget } }
+
+  // Anything above the last step that's covered would be spent for no gain.
+  step = tables.step_at(@steps, budget)
+  trimming.trim(@nodes, @outline, @decisions, step.budget)
 }
 
 // The smallest budget that buys more than this one does, if there's one up to `max_budget`.

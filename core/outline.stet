@@ -8,6 +8,8 @@ pub data Outline {
   order: List<Int>,
   // Where each node's branch is, by the node's index.
   spans: List<Span>,
+  // How many ancestors each node has, by its index.
+  depths: List<Int>,
 }
 
 // A node is on line `start`, and its descendants are on the rest of `start..end`.
@@ -18,7 +20,16 @@ pub fn Outline.new(nodes: [Node]) -> Outline {
   spans = place_branches(nodes)
   var order = List.filled(nodes.size, 0)
   for index, span in spans { order[span.start] = index }
-  Outline { order, spans }
+  Outline { order, spans, depths: find_depths(nodes) }
+}
+
+fn find_depths(nodes: [Node]) -> List<Int> {
+  var depths = List<Int>()
+  for node in nodes {
+    depths.push(if node.parent is some(parent) { depths[parent] + 1 } else { 0 })
+  }
+
+  depths
 }
 
 // A node's parent. The roots are treated as the children of one extra node, after the real ones.

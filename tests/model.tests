@@ -1,13 +1,11 @@
 // A slow model, written from the spec's words. It tries every way to trim a tree, and calls none of
 // the package's code.
 
-import subtree { Node, Step }
+import subtree { Choice, Node, Part, Step }
 import ../core/samples { ancestors }
-import ../core/tree { Choice }
 
 pub data Way { choices: List<Choice>, cost: Int, value: Int }
 
-// They're listed with an earlier node's fuller choices first.
 pub fn all_ways(nodes: [Node]) -> List<Way> {
   var ways: List<Way> = [Way { choices: [], cost: 0, value: 0 }]
   for index, node in nodes {
@@ -47,4 +45,37 @@ pub fn steps(ways: [Way], max_budget: Int) -> List<Step> {
   List
     .filled_by(max_budget + 1, budget => Step { budget, value: best_value(ways, budget) })
     .filter(step => step.budget == 0 or step.value > best_value(ways, step.budget - 1))
+}
+
+// The nodes below `parent`, with each one followed by its descendants.
+pub fn reading_order(nodes: [Node], parent: Int? = none) -> List<Int> {
+  var order = List<Int>()
+  for index, node in nodes {
+    if node.parent == parent { order += [index] + reading_order(nodes, index) }
+  }
+
+  order
+}
+
+// The most valuable way, then the cheapest, and then the fullest at the first node where they
+// differ.
+pub fn best_way(nodes: [Node], budget: Int) -> Way {
+  order = reading_order(nodes)
+  affordable = all_ways(nodes).filter(way => way.cost <= budget)
+  affordable.min_by(way => (-way.value, way.cost, order.map(index => rank(way.choices[index]))))
+    else panic("dropping everything is free")
+}
+
+table rank(choice: Choice) -> Int {
+  :kept       => 0
+  :summarized => 1
+  :dropped    => 2
+}
+
+pub fn parts(nodes: [Node], choices: [Choice]) -> List<Part> {
+  reading_order(nodes).filter(index => choices[index] != :dropped).map(index => Part {
+    index,
+    depth: ancestors(nodes, index).size,
+    is_summary: choices[index] == :summarized,
+  })
 }
