@@ -13,3 +13,8 @@
 4. No other way of trimming the tree within my budget is worth more.
 5. A larger budget never gives me a lower value.
 6. The budgets that are listed are exactly those at which a better result becomes possible.
+
+## Other rules
+- Between results of the same value and cost, keeping beats summarizing, which beats dropping, at the first node where they differ. For this, nodes count in the order of an outline, but with the largest branch among siblings last.
+- So a node that costs nothing and is worth nothing is kept whenever its parent is.
+- A result doesn't depend on the plan's `max_budget`, and is the same from one step until the next.

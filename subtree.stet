@@ -25,6 +25,7 @@ pub type Plan {
   pub readonly max_budget: Budget,
   // Budget 0, and then each budget at which a greater value becomes possible, in rising order.
   pub readonly steps: List<Step>,
+  reading_order: List<Int>,
   outline: Outline,
   decisions: List<List<tables.Decision>>,
 }
@@ -42,9 +43,16 @@ pub BeyondPlan is Shown {
 // largest budget that you'll ask about.
 export fn Plan.new(nodes: [Node], max_budget: Budget = Int.max_value()) -> Plan fails TreeError {
   tree.check(nodes)
-  outline = Outline(nodes)
+  outline = Outline.largest_last(nodes)
   solution = search.solve(nodes, outline, max_budget)
-  Plan { nodes, max_budget, steps: solution.steps, outline, decisions: solution.decisions }
+  Plan {
+    nodes,
+    max_budget,
+    steps: solution.steps,
+    reading_order: Outline.as_given(nodes).order,
+    outline,
+    decisions: solution.decisions,
+  }
 }
 
 // The most valuable trimmed tree within a budget, and the cheapest one if several are worth as
@@ -54,7 +62,9 @@ export fn Plan.trim(self, budget: Budget) -> Trimmed fails BeyondPlan {
 
   // Anything above the last step that's covered would be spent for no gain.
   step = tables.step_at(@steps, budget)
-  trimming.trim(@nodes, @outline, @decisions, step.budget)
+  choices = trimming.choose(@nodes, @outline, @decisions, step.budget)
+  parts = trimming.list_parts(@nodes, @reading_order, choices)
+  Trimmed { cost: step.budget, value: step.value, choices, parts }
 }
 
 // The smallest budget that buys more than this one does, if there's one up to `max_budget`.

@@ -11,7 +11,8 @@ fn parent_in(shape: Shape, index: Int, edit rng: random.Rng) -> Int? {
     :flat => 0
     :bushy => rng.below(index)
     :chain => index - 1
-    // Each node on the spine has the next one and then a leaf, so the most tables are held at once.
+    // Each node on the spine has the next one and then a leaf, which is the hardest shape on
+    // memory.
     :comb => max(0, (index - 1) / 2 * 2 - 1)
   }
 }

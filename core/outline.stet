@@ -6,30 +6,25 @@ import ./tree { Node }
 pub data Outline {
   // The index of the node on each line.
   order: List<Int>,
-  // Where each node's branch is, by the node's index.
+  // Where each node's branch is, by the node's index. The node itself is on the span's first line.
   spans: List<Span>,
-  // How many ancestors each node has, by its index.
-  depths: List<Int>,
 }
 
-// A node is on line `start`, and its descendants are on the rest of `start..end`.
+// The lines in `start..end`.
 pub data Span { start: Int, end: Int }
 
 // Siblings stay in the order that they have in `nodes`.
-pub fn Outline.new(nodes: [Node]) -> Outline {
-  spans = place_branches(nodes)
+pub fn Outline.as_given(nodes: [Node]) -> Outline { lay_out(nodes, List.filled(nodes.size, false)) }
+
+// The largest branch among siblings is moved after the others. Each of the others then has at most
+// half of its parent's nodes, so the branches around any line end in only about log2(size) places.
+pub fn Outline.largest_last(nodes: [Node]) -> Outline { lay_out(nodes, mark_largest(nodes)) }
+
+fn lay_out(nodes: [Node], goes_last: [Bool]) -> Outline {
+  spans = place_branches(nodes, goes_last)
   var order = List.filled(nodes.size, 0)
   for index, span in spans { order[span.start] = index }
-  Outline { order, spans, depths: find_depths(nodes) }
-}
-
-fn find_depths(nodes: [Node]) -> List<Int> {
-  var depths = List<Int>()
-  for node in nodes {
-    depths.push(if node.parent is some(parent) { depths[parent] + 1 } else { 0 })
-  }
-
-  depths
+  Outline { order, spans }
 }
 
 // A node's parent. The roots are treated as the children of one extra node, after the real ones.
@@ -42,20 +37,41 @@ fn count_descendants(nodes: [Node]) -> List<Int> {
   counts
 }
 
-fn place_branches(nodes: [Node]) -> List<Span> {
+// Marks the child of each node that has the most descendants, or the last of those that tie.
+fn mark_largest(nodes: [Node]) -> List<Bool> {
+  descendants = count_descendants(nodes)
+  var largest_child: List<Int?> = List.filled(nodes.size + 1, none)
+  for index in 0..nodes.size {
+    edit largest = largest_child[owner(nodes, index)]
+    if largest is some(sibling) and descendants[sibling] > descendants[index] { continue }
+    largest = index
+  }
+
+  List.filled_by(nodes.size, index => largest_child[owner(nodes, index)] == index)
+}
+
+fn place_branches(nodes: [Node], goes_last: [Bool]) -> List<Span> {
   descendants = count_descendants(nodes)
 
-  // For each node, the line on which its next child goes.
-  var next_line = List.filled(nodes.size + 1, 0)
+  // For each node that's been placed, the lines that are left for the rest of its children.
+  var free = List.filled(nodes.size + 1, Span { start: 0, end: nodes.size })
   var spans = List<Span>()
   for index in 0..nodes.size {
-    parent = owner(nodes, index)
-    start = next_line[parent]
-    end = start + 1 + descendants[index]
-    next_line[parent] = end
-    next_line[index] = start + 1
-    spans.push(Span { start, end })
+    size = 1 + descendants[index]
+    span = free[owner(nodes, index)].split_off(size, goes_last[index])
+    free[index] = Span { start: span.start + 1, end: span.end }
+    spans.push(span)
   }
 
   spans
+}
+
+fn Span.split_off(edit self, size: Int, from_end: Bool) -> Span {
+  if from_end {
+    @end -= size
+    Span { start: @end, end: @end + size }
+  } else {
+    @start += size
+    Span { start: @start - size, end: @start }
+  }
 }

@@ -30,6 +30,7 @@ pub fn solve(nodes: [Node], outline: Outline, max_budget: Int) -> Solution {
     decisions[line] = take combined.decisions
 
     // Tables are large, so one is only kept while the branch of an ancestor ends at its line.
+    // In an outline that has the largest branches last, those are few however deep the tree is.
     if line + 1 < end { steps_from[line + 1] = [] }
     is_last_child = node.parent is some(parent) and outline.spans[parent].end == end
     if not is_last_child { steps_from[end] = [] }

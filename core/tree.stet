@@ -18,14 +18,6 @@ pub fn Node.cost_if(self, choice: Choice) -> Int {
   }
 }
 
-pub fn Node.value_if(self, choice: Choice) -> Int {
-  match choice {
-    :kept => @value
-    :summarized => @summary?.value else panic("only a node with a summary is summarized")
-    :dropped => 0
-  }
-}
-
 // Why a tree was refused. A case's number is the index of the node at fault.
 pub type TreeError = bad_parent(Int) | negative_cost(Int) | values_too_large
 

@@ -17,23 +17,37 @@ pub data Trimmed {
 // is 0.
 pub data Part { index: Int, depth: Int, is_summary: Bool }
 
-pub fn trim(nodes: [Node], outline: Outline, decisions: [List<Decision>], budget: Int) -> Trimmed {
+pub fn choose(
+  nodes: [Node],
+  outline: Outline,
+  decisions: [List<Decision>],
+  budget: Int,
+) -> List<Choice> {
   var choices = List.filled(nodes.size, Choice.dropped)
-  var cost = 0, value = 0, line = 0
-  var parts = List<Part>()
+  var left = budget, line = 0
   while line < nodes.size {
     index = outline.order[line]
-    span = outline.spans[index]
-    choice = choice_at(decisions[line], budget - cost)
+    choice = choice_at(decisions[line], left)
     choices[index] = choice
-    cost += nodes[index].cost_if(choice)
-    value += nodes[index].value_if(choice)
-    if choice != :dropped {
-      parts.push(Part { index, depth: outline.depths[index], is_summary: choice == :summarized })
-    }
-
-    line = if choice == :kept { line + 1 } else { span.end }
+    left -= nodes[index].cost_if(choice)
+    line = if choice == :kept { line + 1 } else { outline.spans[index].end }
   }
 
-  Trimmed { cost, value, choices, parts }
+  choices
+}
+
+pub fn list_parts(nodes: [Node], order: [Int], choices: [Choice]) -> List<Part> {
+  depths = find_depths(nodes)
+  order
+    .filter(index => choices[index] != :dropped)
+    .map(index => Part { index, depth: depths[index], is_summary: choices[index] == :summarized })
+}
+
+fn find_depths(nodes: [Node]) -> List<Int> {
+  var depths = List<Int>()
+  for node in nodes {
+    depths.push(if node.parent is some(parent) { depths[parent] + 1 } else { 0 })
+  }
+
+  depths
 }

@@ -57,10 +57,26 @@ pub fn reading_order(nodes: [Node], parent: Int? = none) -> List<Int> {
   order
 }
 
+// The order that settles ties. It's the same, but the largest branch among siblings comes last.
+fn tie_order(nodes: [Node], parent: Int? = none) -> List<Int> {
+  var branches = List<List<Int>>()
+  for index, node in nodes {
+    if node.parent == parent { branches.push([index] + tie_order(nodes, index)) }
+  }
+
+  most = branches.map(branch => branch.size).max()
+  if branches.find_last_where(branch => branch.size == most) is some(at) {
+    largest = branches.remove(at)
+    branches.push(largest)
+  }
+
+  branches.flat_map(branch => branch)
+}
+
 // The most valuable way, then the cheapest, and then the fullest at the first node where they
 // differ.
 pub fn best_way(nodes: [Node], budget: Int) -> Way {
-  order = reading_order(nodes)
+  order = tie_order(nodes)
   affordable = all_ways(nodes).filter(way => way.cost <= budget)
   affordable.min_by(way => (-way.value, way.cost, order.map(index => rank(way.choices[index]))))
     else panic("dropping everything is free")
