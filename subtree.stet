@@ -23,8 +23,7 @@ pub type Budget = Int where it >= 0
 pub type Plan {
   pub readonly nodes: List<Node>,
   pub readonly max_budget: Budget,
-  // Budget 0, and then each budget at which a greater value becomes possible, in rising order.
-  pub readonly steps: List<Step>,
+  steps: List<Step>,
   reading_order: List<Int>,
   outline: Outline,
   decisions: List<List<tables.Decision>>,
@@ -66,6 +65,9 @@ export fn Plan.trim(self, budget: Budget) -> Trimmed fails BeyondPlan {
   parts = trimming.list_parts(@nodes, @reading_order, choices)
   Trimmed { cost: step.budget, value: step.value, choices, parts }
 }
+
+// Budget 0, and then each budget at which a greater value becomes possible, in rising order.
+export fn Plan.steps(self) -> [Step] { @steps }
 
 // The smallest budget that buys more than this one does, if there's one up to `max_budget`.
 export fn Plan.next_step(self, budget: Budget) -> Step? {

@@ -40,7 +40,7 @@ fn main() -> u8 {
     planned = Clock.monotonic()
     trimmed = plan.trim(budget)
     Console.print(
-      "{shape}: {plan.steps.size} steps in {planned - start}, "
+      "{shape}: {plan.steps().size} steps in {planned - start}, "
         + "{trimmed.parts.size} parts in {Clock.monotonic() - planned}"
     )
   }

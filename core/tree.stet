@@ -5,7 +5,7 @@ pub data Summary { cost: Int, value: Int }
 
 // A tree is a list of nodes. `parent` is the index of an earlier node, or none for a root.
 // `cost` and `value` are the node's own, and don't include its children's.
-pub data Node { parent: Int? = none, cost: Int, value: Int, summary: Summary? = none }
+pub data Node { cost: Int, value: Int, parent: Int? = none, summary: Summary? = none }
 
 // What becomes of a node. The nodes below a summarized one are dropped.
 pub type Choice = kept | summarized | dropped

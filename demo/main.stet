@@ -38,5 +38,5 @@ fn main() {
     Console.print("")
   }
 
-  Console.print("It gets better at {plan.steps[1..].map(step => step.budget)} words.")
+  Console.print("It gets better at {plan.steps()[1..].map(step => step.budget)} words.")
 }

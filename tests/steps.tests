@@ -9,7 +9,7 @@ const chapter: List<Node> = [
 ]
 
 test "the steps are the budgets at which the value rises" {
-  steps = Plan(chapter).steps.map(step => (step.budget, step.value))
+  steps = Plan(chapter).steps().map(step => (step.budget, step.value))
   expect steps == [(0, 0), (2, 3), (7, 7), (9, 8), (12, 14)]
 }
 
@@ -21,7 +21,7 @@ test "the next step is the first one above a budget" {
 }
 
 test "an empty tree has just the step at 0" {
-  expect Plan([]).steps == [Step { budget: 0, value: 0 }]
+  expect Plan([]).steps() == [Step { budget: 0, value: 0 }]
 }
 
 test "a malformed tree gets no plan" {
@@ -31,5 +31,5 @@ test "a malformed tree gets no plan" {
 test "the steps match the model's" (sketches: List<Sketch>, limit: u8) {
   nodes = tree_of(sketches.first_items(8))
   max_budget = Int(limit) % 50
-  expect Plan(nodes, max_budget).steps == model.steps(model.all_ways(nodes), max_budget)
+  expect Plan(nodes, max_budget).steps() == model.steps(model.all_ways(nodes), max_budget)
 }

@@ -89,7 +89,7 @@ test "the value rises at each step, and stays level between them" (sketches: Lis
   plan = Plan(tree_of(sketches), 40)
   for budget in 1..=40 {
     (smaller, larger) = (plan.trim(budget - 1), plan.trim(budget))
-    if plan.steps.first_where(step => step.budget == budget) is some(step) {
+    if plan.steps().first_where(step => step.budget == budget) is some(step) {
       expect larger.value > smaller.value
       expect (larger.cost, larger.value) == (step.budget, step.value)
     } else {
