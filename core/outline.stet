@@ -1,7 +1,7 @@
 // Puts a tree's nodes in the order of an outline, where each one is followed by its descendants.
 // A branch is then a range of lines, and can be skipped in one move.
 
-import ./tree { Node }
+import ./tree { Node, is_tree }
 
 pub data Outline {
   // The index of the node on each line.
@@ -13,32 +13,110 @@ pub data Outline {
 // The lines in `start..end`.
 pub data Span { start: Int, end: Int }
 
+// Each node has a line of its own, and its span holds just its branch.
+pub spec fn Outline.fits(self, nodes: [Node]) -> Bool {
+  is_tree(nodes)
+    and @order.size == nodes.size
+    and @spans.size == nodes.size
+    and are_nested(nodes, @spans)
+    and (every line, index in @order { 0 <= index < nodes.size and @spans[index].start == line })
+    and every index, span in @spans { @order[span.start] == index }
+}
+
+// Each span is inside its parent's, and inside no other that starts later than its parent's.
+pub spec fn are_nested(nodes: [Node], spans: [Span]) -> Bool {
+  spans.size <= nodes.size
+    and (every index, span in spans {
+      0 <= span.start < span.end <= nodes.size
+        and if nodes[index].parent is some(parent) {
+          0 <= parent < index and spans[parent].start < span.start and span.end <= spans[parent].end
+        }
+    })
+    and every a, outer in spans {
+      every b, inner in spans {
+        if a != b and outer.start <= inner.start < outer.end {
+          inner.end <= outer.end
+            and nodes[b].parent is some(parent)
+            and outer.start <= spans[parent].start
+        }
+      }
+    }
+}
+
 // Siblings stay in the order that they have in `nodes`.
-pub fn Outline.as_given(nodes: [Node]) -> Outline { lay_out(nodes, List.filled(nodes.size, false)) }
+pub fn Outline.as_given(nodes: [Node]) -> Outline {
+  proved require is_tree(nodes)
+  claim result.fits(nodes)
+
+  lay_out(nodes, List.filled(nodes.size, false))
+}
 
 // The largest branch among siblings is moved after the others. Each of the others then has at most
 // half of its parent's nodes, so the branches around any line end in only about log2(size) places.
-pub fn Outline.largest_last(nodes: [Node]) -> Outline { lay_out(nodes, mark_largest(nodes)) }
+pub fn Outline.largest_last(nodes: [Node]) -> Outline {
+  proved require is_tree(nodes)
+  claim result.fits(nodes)
+
+  lay_out(nodes, mark_largest(nodes))
+}
 
 fn lay_out(nodes: [Node], goes_last: [Bool]) -> Outline {
+  proved require is_tree(nodes)
+  claim result.fits(nodes)
+
   spans = place_branches(nodes, goes_last)
+  proof pigeonhole_in_range(spans, span => span.start, 0, nodes.size)
   var order = List.filled(nodes.size, 0)
-  for index, span in spans { order[span.start] = index }
+  for index, span in spans {
+    invariant every done in 0..index { order[spans[done].start] == done }
+
+    order[span.start] = index
+  }
+
   Outline { order, spans }
 }
 
 // A node's parent. The roots are treated as the children of one extra node, after the real ones.
 fn owner(nodes: [Node], index: Int) -> Int { nodes[index].parent else nodes.size }
 
+// How many nodes are in the branches of those children of `parent` whose index is at least `from`.
+spec fn size_below(nodes: [Node], parent: Int, from: Int) -> Int {
+  claim result >= 0
+  decreases nodes.size - from
+
+  if not 0 <= from < nodes.size { return 0 }
+  is_child = (nodes[from].parent else nodes.size) == parent
+  size_below(nodes, parent, from + 1)
+    + if is_child { 1 + size_below(nodes, from, from + 1) } else { 0 }
+}
+
 // How many descendants each node has, including the extra one.
 fn count_descendants(nodes: [Node]) -> List<Int> {
+  proved require is_tree(nodes)
+  claim result.size == nodes.size + 1
+  claim every index in 0..nodes.size { result[index] == size_below(nodes, index, index + 1) }
+  claim size_below(nodes, nodes.size, 0) == nodes.size
+
   var counts = List.filled(nodes.size + 1, 0)
-  for index in reverse 0..nodes.size { counts[owner(nodes, index)] += 1 + counts[index] }
+  for index in reverse 0..nodes.size {
+    invariant counts.size == nodes.size + 1
+    invariant every other in 0..nodes.size {
+      counts[other] == size_below(nodes, other, max(index, other + 1))
+    }
+
+    invariant counts[nodes.size] == size_below(nodes, nodes.size, index)
+    invariant counts[..index].sum() + counts[nodes.size] == nodes.size - index
+
+    counts[owner(nodes, index)] += 1 + counts[index]
+  }
+
   counts
 }
 
 // Marks the child of each node that has the most descendants, or the last of those that tie.
 fn mark_largest(nodes: [Node]) -> List<Bool> {
+  proved require is_tree(nodes)
+
   descendants = count_descendants(nodes)
   var largest_child: List<Int?> = List.filled(nodes.size + 1, none)
   for index in 0..nodes.size {
@@ -51,12 +129,20 @@ fn mark_largest(nodes: [Node]) -> List<Bool> {
 }
 
 fn place_branches(nodes: [Node], goes_last: [Bool]) -> List<Span> {
+  proved require is_tree(nodes)
+  claim result.size == nodes.size and are_nested(nodes, result)
+
   descendants = count_descendants(nodes)
 
   // For each node that's been placed, the lines that are left for the rest of its children.
   var free = List.filled(nodes.size + 1, Span { start: 0, end: nodes.size })
   var spans = List<Span>()
   for index in 0..nodes.size {
+    invariant spans.size == index and free.size == nodes.size + 1
+    invariant are_nested(nodes, spans)
+    invariant has_room(nodes, spans, free)
+    invariant is_unused(nodes, spans, free)
+
     size = 1 + descendants[index]
     span = free[owner(nodes, index)].split_off(size, goes_last[index])
     free[index] = Span { start: span.start + 1, end: span.end }
@@ -65,6 +151,34 @@ fn place_branches(nodes: [Node], goes_last: [Bool]) -> List<Span> {
 
   spans
 }
+
+// A placed node's free lines are in its span, and are just enough for its children that are left.
+spec fn has_room(nodes: [Node], spans: [Span], free: [Span]) -> Bool {
+  require spans.size <= nodes.size < free.size
+
+  top = free[nodes.size]
+  0 <= top.start
+    and top.end <= nodes.size
+    and top.end - top.start == size_below(nodes, nodes.size, spans.size)
+    and every index, span in spans {
+      span.start < free[index].start
+        and free[index].end <= span.end
+        and free[index].end - free[index].start == size_below(nodes, index, spans.size)
+    }
+}
+
+// Nothing that's been placed below a node is on that node's free lines.
+spec fn is_unused(nodes: [Node], spans: [Span], free: [Span]) -> Bool {
+  require spans.size <= nodes.size < free.size
+
+  (every span in spans { span.avoids(free[nodes.size]) }) and every a, outer in spans {
+    every b, inner in spans {
+      if a != b and outer.start <= inner.start < outer.end { inner.avoids(free[a]) }
+    }
+  }
+}
+
+spec fn Span.avoids(self, other: Span) -> Bool { @end <= other.start or other.end <= @start }
 
 fn Span.split_off(edit self, size: Int, from_end: Bool) -> Span {
   if from_end {

@@ -31,7 +31,23 @@ pub TreeError is Shown {
   }
 }
 
+pub spec fn is_tree(nodes: [Node]) -> Bool {
+  every index, node in nodes {
+    (if node.parent is some(parent) { 0 <= parent < index }) and node.has_valid_costs()
+  }
+}
+
+pub spec fn Node.has_valid_costs(self) -> Bool {
+  @cost >= 0 and if @summary is some(summary) { summary.cost >= 0 }
+}
+
+pub spec fn values_fit(nodes: [Node]) -> Bool {
+  nodes.sum(node => max(0, max(node.value, node.summary?.value else 0))) <= Int.max_value()
+}
+
 pub fn check(nodes: [Node]) fails TreeError {
+  claim succeeds == (is_tree(nodes) and values_fit(nodes))
+
   var total = 0
   for index, node in nodes {
     if node.parent is some(parent) and not 0 <= parent < index { fail :bad_parent(index) }
