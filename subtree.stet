@@ -28,6 +28,8 @@ pub type Plan {
   outline: Outline,
   decisions: List<List<tables.Decision>>,
 }
+  claim search.are_best(@nodes, @outline, @decisions, @max_budget)
+    and search.is_table_for(@nodes, @outline, 0, @steps, @max_budget)
 
 // A plan was asked about a budget that it doesn't cover, where its answer might not be the best.
 pub data BeyondPlan { budget: Int, max_budget: Int }

@@ -6,8 +6,10 @@
 // siblings would take quadratic time.
 
 import ./outline { Outline }
-import ./tables { Decision, Step, combine }
-import ./tree { Node }
+import ./tables {
+  Decision, Step, are_in_order, can_afford, choice_for, combine, is_table, value_for,
+}
+import ./tree { Choice, Node }
 
 pub data Solution {
   // The table for the whole tree.
@@ -16,16 +18,107 @@ pub data Solution {
   decisions: List<List<Decision>>,
 }
 
+// The most that a budget can buy from this line on, if the ancestors of its node are kept.
+pub spec fn best_from(nodes: [Node], outline: Outline, line: Int, budget: Int) -> Int {
+  require outline.fits(nodes), 0 <= line <= nodes.size
+  decreases (nodes.size - line, 1)
+
+  if line == nodes.size { return 0 }
+  kept = best_with(nodes, outline, line, budget, :kept)
+  summarized = best_with(nodes, outline, line, budget, :summarized)
+  dropped = best_with(nodes, outline, line, budget, :dropped)
+  max(kept, max(summarized, dropped))
+}
+
+// The same, given the choice for the line's own node. It's 0 if that can't be afforded.
+pub spec fn best_with(
+  nodes: [Node],
+  outline: Outline,
+  line: Int,
+  budget: Int,
+  choice: Choice,
+) -> Int {
+  require outline.fits(nodes), 0 <= line < nodes.size
+  decreases (nodes.size - line, 0)
+
+  index = outline.order[line]
+  node = nodes[index]
+  if not can_afford(node, choice, budget) { return 0 }
+  following = if choice == :kept { line + 1 } else { outline.spans[index].end }
+  node.worth(choice) + best_from(nodes, outline, following, budget - node.price(choice))
+}
+
+pub spec fn is_table_for(
+  nodes: [Node],
+  outline: Outline,
+  line: Int,
+  steps: [Step],
+  max_budget: Int,
+) -> Bool {
+  require outline.fits(nodes), 0 <= line <= nodes.size
+
+  is_table(steps)
+    and (every step in steps { step.budget <= max_budget })
+    and every budget in 0..=max_budget {
+      value_for(steps, budget) == best_from(nodes, outline, line, budget)
+    }
+}
+
+pub spec fn are_best_for(
+  nodes: [Node],
+  outline: Outline,
+  line: Int,
+  decisions: [Decision],
+  max_budget: Int,
+) -> Bool {
+  require outline.fits(nodes), 0 <= line < nodes.size
+
+  are_in_order(decisions) and every budget in 0..=max_budget {
+    choice = choice_for(decisions, budget)
+    can_afford(nodes[outline.order[line]], choice, budget)
+      and best_with(nodes, outline, line, budget, choice) == best_from(nodes, outline, line, budget)
+  }
+}
+
+pub spec fn are_best(
+  nodes: [Node],
+  outline: Outline,
+  decisions: [List<Decision>],
+  max_budget: Int,
+) -> Bool {
+  outline.fits(nodes) and decisions.size == nodes.size and every line in 0..nodes.size {
+    are_best_for(nodes, outline, line, decisions[line], max_budget)
+  }
+}
+
 pub fn solve(nodes: [Node], outline: Outline, max_budget: Int) -> Solution {
+  proved require outline.fits(nodes), max_budget >= 0
+  claim is_table_for(nodes, outline, 0, result.steps, max_budget)
+  claim are_best(nodes, outline, result.decisions, max_budget)
+
   var decisions = List.filled(nodes.size, List<Decision>())
   var steps_from = List.filled(nodes.size + 1, List<Step>())
   steps_from[nodes.size] = [Step { budget: 0, value: 0 }]
 
   for line in reverse 0..nodes.size {
+    invariant decisions.size == nodes.size and steps_from.size == nodes.size + 1
+    invariant is_table_for(nodes, outline, line, steps_from[line], max_budget)
+    invariant every span in outline.spans {
+      if span.start < line <= span.end {
+        is_table_for(nodes, outline, span.end, steps_from[span.end], max_budget)
+      }
+    }
+
+    invariant every done in line..nodes.size {
+      are_best_for(nodes, outline, done, decisions[done], max_budget)
+    }
+
     index = outline.order[line]
     node = nodes[index]
     end = outline.spans[index].end
     combined = combine(node, steps_from[line + 1], steps_from[end], max_budget)
+    prove is_table_for(nodes, outline, line, combined.steps, max_budget)
+    prove are_best_for(nodes, outline, line, combined.decisions, max_budget)
     steps_from[line] = take combined.steps
     decisions[line] = take combined.decisions
 

@@ -10,6 +10,26 @@ pub data Node { cost: Int, value: Int, parent: Int? = none, summary: Summary? = 
 // What becomes of a node. The nodes below a summarized one are dropped.
 pub type Choice = kept | summarized | dropped
 
+pub spec fn Node.offers(self, choice: Choice) -> Bool {
+  choice != :summarized or @summary is not none
+}
+
+pub spec fn Node.price(self, choice: Choice) -> Int {
+  match choice {
+    :kept => @cost
+    :summarized => @summary?.cost else 0
+    :dropped => 0
+  }
+}
+
+pub spec fn Node.worth(self, choice: Choice) -> Int {
+  match choice {
+    :kept => @value
+    :summarized => @summary?.value else 0
+    :dropped => 0
+  }
+}
+
 pub fn Node.cost_if(self, choice: Choice) -> Int {
   match choice {
     :kept => @cost

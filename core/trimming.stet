@@ -1,7 +1,7 @@
 // Follows a solution's decisions down the outline, to get the trimmed tree for one budget.
 
 import ./outline { Outline }
-import ./tables { Decision, choice_at }
+import ./tables { Decision, are_in_order, choice_at }
 import ./tree { Choice, Node }
 
 pub data Trimmed {
@@ -23,6 +23,8 @@ pub fn choose(
   decisions: [List<Decision>],
   budget: Int,
 ) -> List<Choice> {
+  proved require every for_line in decisions { are_in_order(for_line) }
+
   var choices = List.filled(nodes.size, Choice.dropped)
   var left = budget, line = 0
   while line < nodes.size {
