@@ -4,6 +4,7 @@
 pub module
 
 import ./core/outline { Outline }
+import ./core/rules { is_allowed, summaries_stand_alone, total_cost, total_value }
 import ./core/search
 import ./core/tables
 import ./core/tree
@@ -59,11 +60,25 @@ export fn Plan.new(nodes: [Node], max_budget: Budget = Int.max_value()) -> Plan 
 // The most valuable trimmed tree within a budget, and the cheapest one if several are worth as
 // much.
 export fn Plan.trim(self, budget: Budget) -> Trimmed fails BeyondPlan {
+  // Every budget that the plan covers gets an answer.
+  claim fails == (budget > @max_budget)
+
+  // A node is only kept or summarized if its parent is kept.
+  claim if succeeds { is_allowed(@nodes, result.choices) }
+
+  // A summary never appears along with anything that it replaces.
+  claim if succeeds { summaries_stand_alone(@nodes, result.choices) }
+
+  // The cost is within the budget, and the stated value is the real one.
+  claim if succeeds { total_cost(@nodes, result.choices) <= result.cost <= budget }
+  claim if succeeds { total_value(@nodes, result.choices) == result.value }
+
   if budget > @max_budget { fail BeyondPlan { budget, max_budget: @max_budget } }
 
   // Anything above the last step that's covered would be spent for no gain.
   step = tables.step_at(@steps, budget)
   choices = trimming.choose(@nodes, @outline, @decisions, step.budget)
+  proof rules.allowed_summaries_stand_alone(@nodes, choices)
   parts = trimming.list_parts(@nodes, @reading_order, choices)
   Trimmed { cost: step.budget, value: step.value, choices, parts }
 }

@@ -1,7 +1,9 @@
 // Follows a solution's decisions down the outline, to get the trimmed tree for one budget.
 
 import ./outline { Outline }
-import ./tables { Decision, are_in_order, choice_at }
+import ./rules { is_allowed, total_cost, total_value }
+import ./search { are_best, best_from }
+import ./tables { Decision, choice_at }
 import ./tree { Choice, Node }
 
 pub data Trimmed {
@@ -23,13 +25,28 @@ pub fn choose(
   decisions: [List<Decision>],
   budget: Int,
 ) -> List<Choice> {
-  proved require every for_line in decisions { are_in_order(for_line) }
+  proved require budget >= 0, are_best(nodes, outline, decisions, budget)
+  claim is_allowed(nodes, result)
+  claim total_cost(nodes, result) <= budget
+  claim total_value(nodes, result) == best_from(nodes, outline, 0, budget)
 
   var choices = List.filled(nodes.size, Choice.dropped)
   var left = budget, line = 0
   while line < nodes.size {
+    invariant 0 <= line <= nodes.size and 0 <= left <= budget
+    invariant is_allowed(nodes, choices)
+    invariant every other, span in outline.spans {
+      (if span.start >= line { choices[other] == :dropped })
+        and if span.start < line < span.end { choices[other] == :kept }
+    }
+
+    invariant total_cost(nodes, choices) + left == budget
+    invariant total_value(nodes, choices) + best_from(nodes, outline, line, left)
+      == best_from(nodes, outline, 0, budget)
+
     index = outline.order[line]
     choice = choice_at(decisions[line], left)
+    proof rules.change_one(nodes, choices, index, choice)
     choices[index] = choice
     left -= nodes[index].cost_if(choice)
     line = if choice == :kept { line + 1 } else { outline.spans[index].end }

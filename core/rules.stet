@@ -1,0 +1,64 @@
+// The terms that the package's claims are stated in. None of this is compiled.
+
+import ./tree { Choice, Node, is_tree }
+
+// One way to trim a tree. A node is only kept or summarized if its parent is kept.
+pub spec fn is_allowed(nodes: [Node], choices: [Choice]) -> Bool {
+  choices.size == nodes.size and every index, node in nodes {
+    node.offers(choices[index])
+      and if choices[index] != :dropped and node.parent is some(parent) {
+        choices.get(parent) == :kept
+      }
+  }
+}
+
+pub spec fn total_cost(nodes: [Node], choices: [Choice]) -> Int {
+  require choices.size == nodes.size
+
+  range_list(0, nodes.size).sum(index => nodes[index].price(choices[index]))
+}
+
+pub spec fn total_value(nodes: [Node], choices: [Choice]) -> Int {
+  require choices.size == nodes.size
+
+  range_list(0, nodes.size).sum(index => nodes[index].worth(choices[index]))
+}
+
+pub spec fn is_below(nodes: [Node], index: Int, ancestor: Int) -> Bool {
+  require is_tree(nodes), 0 <= index < nodes.size
+  decreases index
+
+  parent = nodes[index].parent else return false
+  parent == ancestor or is_below(nodes, parent, ancestor)
+}
+
+// Nothing is left below a summary, at any depth.
+pub spec fn summaries_stand_alone(nodes: [Node], choices: [Choice]) -> Bool {
+  require is_tree(nodes), choices.size == nodes.size
+
+  every index in 0..nodes.size {
+    every ancestor in 0..nodes.size {
+      if choices[ancestor] == :summarized and is_below(nodes, index, ancestor) {
+        choices[index] == :dropped
+      }
+    }
+  }
+}
+
+pub proof fn allowed_summaries_stand_alone(nodes: [Node], choices: [Choice]) {
+  require is_tree(nodes), is_allowed(nodes, choices)
+  claim summaries_stand_alone(nodes, choices)
+}
+
+// Changing one node's choice changes the totals by just that node's share.
+pub proof fn change_one(nodes: [Node], choices: [Choice], at: Int, choice: Choice) {
+  require choices.size == nodes.size, 0 <= at < nodes.size
+
+  spec changed = choices.with_item_at(at, choice)
+  claim total_cost(nodes, changed)
+    == total_cost(nodes, choices) - nodes[at].price(choices[at]) + nodes[at].price(choice)
+  claim total_value(nodes, changed)
+    == total_value(nodes, choices) - nodes[at].worth(choices[at]) + nodes[at].worth(choice)
+
+  prove range_list(0, nodes.size) == range_list(0, at) + [at] + range_list(at + 1, nodes.size)
+}
