@@ -3,6 +3,7 @@
 
 pub module
 
+import ./core/optimality { nothing_is_better }
 import ./core/outline { Outline }
 import ./core/rules { is_allowed, summaries_stand_alone, total_cost, total_value }
 import ./core/search
@@ -69,15 +70,38 @@ export fn Plan.trim(self, budget: Budget) -> Trimmed fails BeyondPlan {
   // A summary never appears along with anything that it replaces.
   claim if succeeds { summaries_stand_alone(@nodes, result.choices) }
 
-  // The cost is within the budget, and the stated value is the real one.
-  claim if succeeds { total_cost(@nodes, result.choices) <= result.cost <= budget }
+  // The stated cost and value are the real ones, and the cost is within the budget.
+  claim if succeeds { total_cost(@nodes, result.choices) == result.cost <= budget }
   claim if succeeds { total_value(@nodes, result.choices) == result.value }
+
+  // No other way to trim the tree within the budget is worth more, and no cheaper way is worth as
+  // much.
+  claim if succeeds {
+    every other: List<Choice> {
+      if is_allowed(@nodes, other) and total_cost(@nodes, other) <= budget {
+        total_value(@nodes, other) <= result.value
+          and if total_cost(@nodes, other) < result.cost {
+            total_value(@nodes, other) < result.value
+          }
+      }
+    }
+  }
 
   if budget > @max_budget { fail BeyondPlan { budget, max_budget: @max_budget } }
 
   // Anything above the last step that's covered would be spent for no gain.
   step = tables.step_at(@steps, budget)
+  prove every other: List<Choice> {
+    if is_allowed(@nodes, other) and total_cost(@nodes, other) <= budget {
+      total_cost(@nodes, other) >= 0
+        and total_value(@nodes, other) <= tables.value_for(@steps, total_cost(@nodes, other))
+    }
+  } by {
+    nothing_is_better(@nodes, @outline, other, total_cost(@nodes, other))
+  }
+
   choices = trimming.choose(@nodes, @outline, @decisions, step.budget)
+  proof nothing_is_better(@nodes, @outline, choices, total_cost(@nodes, choices))
   proof rules.allowed_summaries_stand_alone(@nodes, choices)
   parts = trimming.list_parts(@nodes, @reading_order, choices)
   Trimmed { cost: step.budget, value: step.value, choices, parts }

@@ -177,11 +177,18 @@ inline fn Best.consider(edit self, choice: Choice, edit offer: Offer, budget: In
 
 // The last step that a budget covers.
 pub fn step_at(steps: [Step], budget: Int) -> Step {
-  proved require is_table(steps)
-  claim steps.has(result) and result.budget <= budget and result.value == value_for(steps, budget)
+  proved require is_table(steps), budget >= 0
+  claim steps.has(result) and result.budget <= budget
+  claim every b in result.budget..=budget { value_for(steps, b) == result.value }
+  claim every b in 0..result.budget { value_for(steps, b) < result.value }
 
   at = steps.partition_point(step => step.budget <= budget) - 1
   proof value_is_level(steps, at)
+  prove every b in 0..steps[at].budget { value_for(steps, b) < steps[at].value } by {
+    value_is_level(steps, at - 1)
+    value_never_falls(steps, b, steps[at].budget - 1)
+  }
+
   steps[at]
 }
 
