@@ -26,10 +26,11 @@ pub type Plan {
   pub readonly nodes: List<Node>,
   pub readonly max_budget: Budget,
   steps: List<Step>,
-  reading_order: List<Int>,
+  reading: Outline,
   outline: Outline,
   decisions: List<List<tables.Decision>>,
 }
+  claim @reading.fits(@nodes)
   claim search.are_best(@nodes, @outline, @decisions, @max_budget)
     and search.is_table_for(@nodes, @outline, 0, @steps, @max_budget)
 
@@ -45,6 +46,10 @@ pub BeyondPlan is Shown {
 // Its time grows with the number of nodes times the number of steps, so give a large tree the
 // largest budget that you'll ask about.
 export fn Plan.new(nodes: [Node], max_budget: Budget = Int.max_value()) -> Plan fails TreeError {
+  // Only a malformed tree is refused, and the plan is for the tree and the budget that were given.
+  claim succeeds == (tree.is_tree(nodes) and tree.values_fit(nodes))
+  claim if succeeds { result.nodes == nodes and result.max_budget == max_budget }
+
   tree.check(nodes)
   outline = Outline.largest_last(nodes)
   solution = search.solve(nodes, outline, max_budget)
@@ -52,7 +57,7 @@ export fn Plan.new(nodes: [Node], max_budget: Budget = Int.max_value()) -> Plan 
     nodes,
     max_budget,
     steps: solution.steps,
-    reading_order: Outline.as_given(nodes).order,
+    reading: Outline.as_given(nodes),
     outline,
     decisions: solution.decisions,
   }
@@ -63,6 +68,8 @@ export fn Plan.new(nodes: [Node], max_budget: Budget = Int.max_value()) -> Plan 
 export fn Plan.trim(self, budget: Budget) -> Trimmed fails BeyondPlan {
   // Every budget that the plan covers gets an answer.
   claim fails == (budget > @max_budget)
+  claim never panics
+  claim terminates
 
   // A node is only kept or summarized if its parent is kept.
   claim if succeeds { is_allowed(@nodes, result.choices) }
@@ -87,6 +94,12 @@ export fn Plan.trim(self, budget: Budget) -> Trimmed fails BeyondPlan {
     }
   }
 
+  // Its cost and value are those of the last step that the budget covers.
+  claim if succeeds {
+    @steps.has(Step { budget: result.cost, value: result.value })
+      and every step in @steps { step.budget <= result.cost or step.budget > budget }
+  }
+
   if budget > @max_budget { fail BeyondPlan { budget, max_budget: @max_budget } }
 
   // Anything above the last step that's covered would be spent for no gain.
@@ -103,14 +116,20 @@ export fn Plan.trim(self, budget: Budget) -> Trimmed fails BeyondPlan {
   choices = trimming.choose(@nodes, @outline, @decisions, step.budget)
   proof nothing_is_better(@nodes, @outline, choices, total_cost(@nodes, choices))
   proof rules.allowed_summaries_stand_alone(@nodes, choices)
-  parts = trimming.list_parts(@nodes, @reading_order, choices)
+  parts = trimming.list_parts(@nodes, @reading, choices)
   Trimmed { cost: step.budget, value: step.value, choices, parts }
 }
 
 // Budget 0, and then each budget at which a greater value becomes possible, in rising order.
-export fn Plan.steps(self) -> [Step] { @steps }
+export fn Plan.steps(self) -> [Step] {
+  claim tables.is_table(result)
+
+  @steps
+}
 
 // The smallest budget that buys more than this one does, if there's one up to `max_budget`.
 export fn Plan.next_step(self, budget: Budget) -> Step? {
+  claim result == @steps.first_where(step => step.budget > budget)
+
   @steps.get(@steps.partition_point(step => step.budget <= budget))
 }

@@ -22,7 +22,7 @@ pub spec fn is_table(steps: [Step]) -> Bool {
 }
 
 pub spec fn are_in_order(decisions: [Decision]) -> Bool {
-  every j in 0..decisions.size {
+  decisions.size > 0 and decisions[0].budget == 0 and every j in 0..decisions.size {
     every i in 0..j { decisions[i].budget < decisions[j].budget }
   }
 }
@@ -96,7 +96,8 @@ pub fn combine(node: Node, next: [Step], after: [Step], max_budget: Int) -> Comb
 
     invariant if budget == 0 { steps.is_empty() } else { is_table(steps) }
     invariant every step in steps { step.budget < budget }
-    invariant are_in_order(decisions) and every decision in decisions { decision.budget < budget }
+    invariant if budget == 0 { decisions.is_empty() } else { are_in_order(decisions) }
+    invariant every decision in decisions { decision.budget < budget }
     invariant every b in 0..budget {
       is_best(node, next, after, b, choice_for(decisions, b), value_for(steps, b))
     }
@@ -179,6 +180,7 @@ inline fn Best.consider(edit self, choice: Choice, edit offer: Offer, budget: In
 pub fn step_at(steps: [Step], budget: Int) -> Step {
   proved require is_table(steps), budget >= 0
   claim steps.has(result) and result.budget <= budget
+  claim every step in steps { step.budget <= result.budget or step.budget > budget }
   claim every b in result.budget..=budget { value_for(steps, b) == result.value }
   claim every b in 0..result.budget { value_for(steps, b) < result.value }
 

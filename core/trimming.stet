@@ -55,16 +55,23 @@ pub fn choose(
   choices
 }
 
-pub fn list_parts(nodes: [Node], order: [Int], choices: [Choice]) -> List<Part> {
+pub fn list_parts(nodes: [Node], outline: Outline, choices: [Choice]) -> List<Part> {
+  proved require outline.fits(nodes), choices.size == nodes.size
+
   depths = find_depths(nodes)
-  order
+  outline.order
     .filter(index => choices[index] != :dropped)
     .map(index => Part { index, depth: depths[index], is_summary: choices[index] == :summarized })
 }
 
 fn find_depths(nodes: [Node]) -> List<Int> {
+  proved require tree.is_tree(nodes)
+  claim result.size == nodes.size
+
   var depths = List<Int>()
-  for node in nodes {
+  for index, node in nodes {
+    invariant depths.size == index and every depth in depths { depth < index }
+
     depths.push(if node.parent is some(parent) { depths[parent] + 1 } else { 0 })
   }
 
