@@ -77,6 +77,9 @@ export fn Plan.trim(self, budget: Budget) -> Trimmed fails BeyondPlan {
   // A summary never appears along with anything that it replaces.
   claim if succeeds { summaries_stand_alone(@nodes, result.choices) }
 
+  // The parts show just what was chosen.
+  claim if succeeds { trimming.are_parts_of(@nodes, result.choices, result.parts) }
+
   // The stated cost and value are the real ones, and the cost is within the budget.
   claim if succeeds { total_cost(@nodes, result.choices) == result.cost <= budget }
   claim if succeeds { total_value(@nodes, result.choices) == result.value }

@@ -55,8 +55,26 @@ pub fn choose(
   choices
 }
 
+// The parts are just the nodes that weren't dropped, each once and each after its parent.
+pub spec fn are_parts_of(nodes: [Node], choices: [Choice], parts: [Part]) -> Bool {
+  require choices.size == nodes.size
+
+  (every part in parts {
+    choices.get(part.index) == if part.is_summary { Choice.summarized } else { Choice.kept }
+  })
+    and (every index, choice in choices {
+      choice == :dropped or any part in parts { part.index == index }
+    })
+    and every j in 0..parts.size {
+      every i in 0..j {
+        parts[i].index != parts[j].index and nodes[parts[i].index].parent != parts[j].index
+      }
+    }
+}
+
 pub fn list_parts(nodes: [Node], outline: Outline, choices: [Choice]) -> List<Part> {
   proved require outline.fits(nodes), choices.size == nodes.size
+  claim are_parts_of(nodes, choices, result)
 
   depths = find_depths(nodes)
   outline.order
