@@ -143,6 +143,7 @@ fn place_branches(nodes: [Node], goes_last: [Bool]) -> List<Span> {
     invariant has_room(nodes, spans, free)
     invariant is_unused(nodes, spans, free)
 
+    prove descendants[index] < size_below(nodes, owner(nodes, index), index) <= nodes.size
     size = 1 + descendants[index]
     span = free[owner(nodes, index)].split_off(size, goes_last[index])
     free[index] = Span { start: span.start + 1, end: span.end }

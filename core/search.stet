@@ -91,8 +91,27 @@ pub spec fn are_best(
   }
 }
 
+// No table for this line can have a greater value.
+spec fn ceiling(nodes: [Node], outline: Outline, line: Int) -> Int {
+  require outline.fits(nodes)
+  claim 0 <= result <= nodes.sum(node => node.most_worth())
+
+  range_list(0, nodes.size)
+    .sum(index => if outline.spans[index].start >= line { nodes[index].most_worth() } else { 0 })
+}
+
+proof fn ceiling_has_room(nodes: [Node], outline: Outline, line: Int, later: Int) {
+  require outline.fits(nodes), 0 <= line < later <= nodes.size
+
+  spec index = outline.order[line]
+  claim ceiling(nodes, outline, later) + nodes[index].most_worth() <= ceiling(nodes, outline, line)
+
+  prove range_list(0, nodes.size)
+    == range_list(0, index) + [index] + range_list(index + 1, nodes.size)
+}
+
 pub fn solve(nodes: [Node], outline: Outline, max_budget: Int) -> Solution {
-  proved require outline.fits(nodes), max_budget >= 0
+  proved require outline.fits(nodes), tree.values_fit(nodes), max_budget >= 0
   claim is_table_for(nodes, outline, 0, result.steps, max_budget)
   claim are_best(nodes, outline, result.decisions, max_budget)
 
@@ -109,6 +128,10 @@ pub fn solve(nodes: [Node], outline: Outline, max_budget: Int) -> Solution {
       }
     }
 
+    invariant every at, steps in steps_from {
+      tables.top_value(steps) <= ceiling(nodes, outline, at)
+    }
+
     invariant every done in line..nodes.size {
       are_best_for(nodes, outline, done, decisions[done], max_budget)
     }
@@ -116,6 +139,8 @@ pub fn solve(nodes: [Node], outline: Outline, max_budget: Int) -> Solution {
     index = outline.order[line]
     node = nodes[index]
     end = outline.spans[index].end
+    proof ceiling_has_room(nodes, outline, line, line + 1)
+    proof ceiling_has_room(nodes, outline, line, end)
     combined = combine(node, steps_from[line + 1], steps_from[end], max_budget)
     prove is_table_for(nodes, outline, line, combined.steps, max_budget)
     prove are_best_for(nodes, outline, line, combined.decisions, max_budget)

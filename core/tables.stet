@@ -21,6 +21,8 @@ pub spec fn is_table(steps: [Step]) -> Bool {
   }
 }
 
+pub spec fn top_value(steps: [Step]) -> Int { steps.last()?.value else 0 }
+
 pub spec fn are_in_order(decisions: [Decision]) -> Bool {
   decisions.size > 0 and decisions[0].budget == 0 and every j in 0..decisions.size {
     every i in 0..j { decisions[i].budget < decisions[j].budget }
@@ -71,7 +73,10 @@ pub spec fn is_best(
 // follows the node itself, and `after` is the one for what follows its whole branch.
 pub fn combine(node: Node, next: [Step], after: [Step], max_budget: Int) -> Combined {
   proved require node.has_valid_costs(), is_table(next), is_table(after), max_budget >= 0
-  claim is_table(result.steps) and are_in_order(result.decisions)
+  proved require max(top_value(next), top_value(after)) + node.most_worth() <= Int.max_value()
+  claim is_table(result.steps)
+    and top_value(result.steps) <= max(top_value(next), top_value(after)) + node.most_worth()
+  claim are_in_order(result.decisions)
   claim every step in result.steps { step.budget <= max_budget }
   claim every b in 0..=max_budget {
     is_best(node, next, after, b, choice_for(result.decisions, b), value_for(result.steps, b))

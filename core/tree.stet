@@ -62,8 +62,10 @@ pub spec fn Node.has_valid_costs(self) -> Bool {
 }
 
 pub spec fn values_fit(nodes: [Node]) -> Bool {
-  nodes.sum(node => max(0, max(node.value, node.summary?.value else 0))) <= Int.max_value()
+  nodes.sum(node => node.most_worth()) <= Int.max_value()
 }
+
+pub spec fn Node.most_worth(self) -> Int { max(0, max(@worth(:kept), @worth(:summarized))) }
 
 pub fn check(nodes: [Node]) fails TreeError {
   claim succeeds == (is_tree(nodes) and values_fit(nodes))
