@@ -119,6 +119,8 @@ export fn Plan.trim(self, budget: Budget) -> Trimmed fails BeyondPlan {
   }
 
   choices = trimming.choose(@nodes, @outline, @decisions, step.budget)
+
+  // They can't cost less than the step, or a smaller budget would have bought its value.
   proof nothing_is_better(@nodes, @outline, choices, total_cost(@nodes, choices))
   proof rules.allowed_summaries_stand_alone(@nodes, choices)
   parts = trimming.list_parts(@nodes, @reading, choices)

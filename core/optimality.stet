@@ -51,7 +51,6 @@ proof fn nothing_is_better_from(
     rest = choices.with_item_at(index, :dropped)
     change_one(nodes, choices, index, :dropped)
     nothing_is_better_from(nodes, outline, rest, following, budget - nodes[index].price(choice))
-    prove total_value(nodes, choices) <= best_with(nodes, outline, line, budget, choice)
   } else {
     prove every index in 0..nodes.size { choices[index] == :dropped }
   }

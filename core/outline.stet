@@ -99,7 +99,6 @@ fn count_descendants(nodes: [Node]) -> List<Int> {
 
   var counts = List.filled(nodes.size + 1, 0)
   for index in reverse 0..nodes.size {
-    invariant counts.size == nodes.size + 1
     invariant every other in 0..nodes.size {
       counts[other] == size_below(nodes, other, max(index, other + 1))
     }

@@ -105,9 +105,6 @@ proof fn ceiling_has_room(nodes: [Node], outline: Outline, line: Int, later: Int
 
   spec index = outline.order[line]
   claim ceiling(nodes, outline, later) + nodes[index].most_worth() <= ceiling(nodes, outline, line)
-
-  prove range_list(0, nodes.size)
-    == range_list(0, index) + [index] + range_list(index + 1, nodes.size)
 }
 
 pub fn solve(nodes: [Node], outline: Outline, max_budget: Int) -> Solution {
@@ -120,7 +117,6 @@ pub fn solve(nodes: [Node], outline: Outline, max_budget: Int) -> Solution {
   steps_from[nodes.size] = [Step { budget: 0, value: 0 }]
 
   for line in reverse 0..nodes.size {
-    invariant decisions.size == nodes.size and steps_from.size == nodes.size + 1
     invariant is_table_for(nodes, outline, line, steps_from[line], max_budget)
     invariant every span in outline.spans {
       if span.start < line <= span.end {

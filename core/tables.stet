@@ -120,7 +120,6 @@ pub fn combine(node: Node, next: [Step], after: [Step], max_budget: Int) -> Comb
       spec earlier = choice_for(decisions, budget - 1)
       spec left = budget - node.price(earlier)
       prove is_best(node, next, after, budget - 1, earlier, value_for(steps, budget - 1))
-      prove is_best(node, next, after, budget, best.choice, best.value)
       value_never_falls(if earlier == :kept { next } else { after }, left - 1, left)
     }
 
@@ -189,14 +188,7 @@ pub fn step_at(steps: [Step], budget: Int) -> Step {
   claim every b in result.budget..=budget { value_for(steps, b) == result.value }
   claim every b in 0..result.budget { value_for(steps, b) < result.value }
 
-  at = steps.partition_point(step => step.budget <= budget) - 1
-  proof value_is_level(steps, at)
-  prove every b in 0..steps[at].budget { value_for(steps, b) < steps[at].value } by {
-    value_is_level(steps, at - 1)
-    value_never_falls(steps, b, steps[at].budget - 1)
-  }
-
-  steps[at]
+  steps[steps.partition_point(step => step.budget <= budget) - 1]
 }
 
 pub fn choice_at(decisions: [Decision], budget: Int) -> Choice {
