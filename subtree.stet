@@ -26,6 +26,7 @@ pub type Plan {
   pub readonly nodes: List<Node>,
   pub readonly max_budget: Budget,
   steps: List<Step>,
+  // The order in which parts are listed, and the one that the decisions follow.
   reading: Outline,
   outline: Outline,
   decisions: List<List<tables.Decision>>,

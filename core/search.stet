@@ -5,6 +5,8 @@
 // has to merge tables, which takes linear time. Sharing a budget between the separate tables of two
 // siblings would take quadratic time.
 
+part proofs/search
+
 import ./outline { Outline }
 import ./tables {
   Decision, Step, are_in_order, can_afford, choice_for, combine, is_table, value_for,
@@ -16,95 +18,6 @@ pub data Solution {
   steps: List<Step>,
   // For each line, what to do with its node, by the budget that's left when it's reached.
   decisions: List<List<Decision>>,
-}
-
-// The most that a budget can buy from this line on, if the ancestors of its node are kept.
-pub spec fn best_from(nodes: [Node], outline: Outline, line: Int, budget: Int) -> Int {
-  require outline.fits(nodes), 0 <= line <= nodes.size
-  decreases (nodes.size - line, 1)
-
-  if line == nodes.size { return 0 }
-  kept = best_with(nodes, outline, line, budget, :kept)
-  summarized = best_with(nodes, outline, line, budget, :summarized)
-  dropped = best_with(nodes, outline, line, budget, :dropped)
-  max(kept, max(summarized, dropped))
-}
-
-// The same, given the choice for the line's own node. It's 0 if that can't be afforded.
-pub spec fn best_with(
-  nodes: [Node],
-  outline: Outline,
-  line: Int,
-  budget: Int,
-  choice: Choice,
-) -> Int {
-  require outline.fits(nodes), 0 <= line < nodes.size
-  decreases (nodes.size - line, 0)
-
-  index = outline.order[line]
-  node = nodes[index]
-  if not can_afford(node, choice, budget) { return 0 }
-  following = if choice == :kept { line + 1 } else { outline.spans[index].end }
-  node.worth(choice) + best_from(nodes, outline, following, budget - node.price(choice))
-}
-
-pub spec fn is_table_for(
-  nodes: [Node],
-  outline: Outline,
-  line: Int,
-  steps: [Step],
-  max_budget: Int,
-) -> Bool {
-  require outline.fits(nodes), 0 <= line <= nodes.size
-
-  is_table(steps)
-    and (every step in steps { step.budget <= max_budget })
-    and every budget in 0..=max_budget {
-      value_for(steps, budget) == best_from(nodes, outline, line, budget)
-    }
-}
-
-pub spec fn are_best_for(
-  nodes: [Node],
-  outline: Outline,
-  line: Int,
-  decisions: [Decision],
-  max_budget: Int,
-) -> Bool {
-  require outline.fits(nodes), 0 <= line < nodes.size
-
-  are_in_order(decisions) and every budget in 0..=max_budget {
-    choice = choice_for(decisions, budget)
-    can_afford(nodes[outline.order[line]], choice, budget)
-      and best_with(nodes, outline, line, budget, choice) == best_from(nodes, outline, line, budget)
-  }
-}
-
-pub spec fn are_best(
-  nodes: [Node],
-  outline: Outline,
-  decisions: [List<Decision>],
-  max_budget: Int,
-) -> Bool {
-  outline.fits(nodes) and decisions.size == nodes.size and every line in 0..nodes.size {
-    are_best_for(nodes, outline, line, decisions[line], max_budget)
-  }
-}
-
-// No table for this line can have a greater value.
-spec fn ceiling(nodes: [Node], outline: Outline, line: Int) -> Int {
-  require outline.fits(nodes)
-  claim 0 <= result <= nodes.sum(node => node.most_worth())
-
-  range_list(0, nodes.size)
-    .sum(index => if outline.spans[index].start >= line { nodes[index].most_worth() } else { 0 })
-}
-
-proof fn ceiling_has_room(nodes: [Node], outline: Outline, line: Int, later: Int) {
-  require outline.fits(nodes), 0 <= line < later <= nodes.size
-
-  spec index = outline.order[line]
-  claim ceiling(nodes, outline, later) + nodes[index].most_worth() <= ceiling(nodes, outline, line)
 }
 
 pub fn solve(nodes: [Node], outline: Outline, max_budget: Int) -> Solution {

@@ -14,6 +14,7 @@ pub spec fn Node.offers(self, choice: Choice) -> Bool {
   choice != :summarized or @summary is not none
 }
 
+// The cost and the value of a choice, for claims. They share no code with what they judge.
 pub spec fn Node.price(self, choice: Choice) -> Int {
   match choice {
     :kept => @cost
