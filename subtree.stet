@@ -83,6 +83,9 @@ export fn Plan.trim(self, budget: Budget) -> Trimmed fails BeyondPlan {
   // The parts show just what was chosen.
   claim if succeeds { trimming.are_parts_of(@nodes, result.choices, result.parts) }
 
+  // Drawn by their order and their depths, the parts show each node under its own parent.
+  claim if succeeds { trimming.are_drawn_right(@nodes, result.parts) }
+
   // The stated cost and value are the real ones, and the cost is within the budget.
   claim if succeeds { total_cost(@nodes, result.choices) == result.cost <= budget }
   claim if succeeds { total_value(@nodes, result.choices) == result.value }

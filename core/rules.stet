@@ -32,6 +32,16 @@ pub spec fn is_below(nodes: [Node], index: Int, ancestor: Int) -> Bool {
   parent == ancestor or is_below(nodes, parent, ancestor)
 }
 
+// How many ancestors a node has.
+pub spec fn depth_of(nodes: [Node], index: Int) -> Int {
+  require is_tree(nodes), 0 <= index < nodes.size
+  claim 0 <= result <= index
+  decreases index
+
+  parent = nodes[index].parent else return 0
+  depth_of(nodes, parent) + 1
+}
+
 // Nothing is left below a summary, at any depth.
 pub spec fn summaries_stand_alone(nodes: [Node], choices: [Choice]) -> Bool {
   require is_tree(nodes), choices.size == nodes.size

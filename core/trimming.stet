@@ -1,7 +1,9 @@
 // Follows a solution's decisions down the outline, to get the trimmed tree for one budget.
 
+part proofs/trimming
+
 import ./outline { Outline }
-import ./rules { is_allowed, total_cost, total_value }
+import ./rules { depth_of, is_allowed, total_cost, total_value }
 import ./search { are_best, best_from }
 import ./tables { Decision, choice_at }
 import ./tree { Choice, Node }
@@ -72,23 +74,51 @@ pub spec fn are_parts_of(nodes: [Node], choices: [Choice], parts: [Part]) -> Boo
     }
 }
 
+// In an indented list, a part is drawn under the nearest one before it that's less deep.
+pub spec fn is_drawn_under(parts: [Part], at: Int, above: Int) -> Bool {
+  require 0 <= above < at < parts.size
+
+  parts[above].depth < parts[at].depth
+    and every between in above + 1..at { parts[between].depth >= parts[at].depth }
+}
+
+// Each part is as deep as its node, and is drawn under that node's parent and nothing else.
+pub spec fn are_drawn_right(nodes: [Node], parts: [Part]) -> Bool {
+  require tree.is_tree(nodes)
+
+  (every part in parts {
+    0 <= part.index < nodes.size and part.depth == depth_of(nodes, part.index)
+  })
+    and every at, part in parts {
+      every above in 0..at {
+        is_drawn_under(parts, at, above) == (nodes[part.index].parent == parts[above].index)
+      }
+    }
+}
+
 pub fn list_parts(nodes: [Node], outline: Outline, choices: [Choice]) -> List<Part> {
-  proved require outline.fits(nodes), choices.size == nodes.size
+  proved require outline.fits(nodes), is_allowed(nodes, choices)
   claim are_parts_of(nodes, choices, result)
+  claim are_drawn_right(nodes, result)
 
   depths = find_depths(nodes)
-  outline.order
+  parts = outline.order
     .filter(index => choices[index] != :dropped)
     .map(index => Part { index, depth: depths[index], is_summary: choices[index] == :summarized })
+  prove are_parts_of(nodes, choices, parts)
+  proof outline_draws_right(nodes, outline, choices, parts)
+  parts
 }
 
 fn find_depths(nodes: [Node]) -> List<Int> {
   proved require tree.is_tree(nodes)
   claim result.size == nodes.size
+  claim every index, depth in result { depth == depth_of(nodes, index) }
 
   var depths = List<Int>()
   for index, node in nodes {
-    invariant depths.size == index and every depth in depths { depth < index }
+    invariant depths.size == index
+    invariant every done, depth in depths { depth == depth_of(nodes, done) }
 
     depths.push(if node.parent is some(parent) { depths[parent] + 1 } else { 0 })
   }
