@@ -31,7 +31,7 @@ pub type Plan {
   outline: Outline,
   decisions: List<List<tables.Decision>>,
 }
-  claim @reading.fits(@nodes)
+  claim @reading.is_as_given(@nodes)
   claim search.are_best(@nodes, @outline, @decisions, @max_budget)
     and search.is_table_for(@nodes, @outline, 0, @steps, @max_budget)
 
@@ -85,6 +85,9 @@ export fn Plan.trim(self, budget: Budget) -> Trimmed fails BeyondPlan {
 
   // Drawn by their order and their depths, the parts show each node under its own parent.
   claim if succeeds { trimming.are_drawn_right(@nodes, result.parts) }
+
+  // Siblings stay in the order that they were given in.
+  claim if succeeds { trimming.keep_sibling_order(@nodes, result.parts) }
 
   // The stated cost and value are the real ones, and the cost is within the budget.
   claim if succeeds { total_cost(@nodes, result.choices) == result.cost <= budget }

@@ -43,10 +43,18 @@ pub spec fn are_nested(nodes: [Node], spans: [Span]) -> Bool {
     }
 }
 
-// Siblings stay in the order that they have in `nodes`.
+// Siblings are in the order that they have in `nodes`. The roots count as siblings.
+pub spec fn Outline.is_as_given(self, nodes: [Node]) -> Bool {
+  @fits(nodes) and every b in 0..nodes.size {
+    every a in 0..b {
+      if nodes[a].parent == nodes[b].parent { @spans[a].end <= @spans[b].start }
+    }
+  }
+}
+
 pub fn Outline.as_given(nodes: [Node]) -> Outline {
   proved require is_tree(nodes)
-  claim result.fits(nodes)
+  claim result.is_as_given(nodes)
 
   lay_out(nodes, List.filled(nodes.size, false))
 }
@@ -60,9 +68,24 @@ pub fn Outline.largest_last(nodes: [Node]) -> Outline {
   lay_out(nodes, mark_largest(nodes))
 }
 
+// Each node comes before its later siblings, or after them all if it's marked to go last.
+spec fn are_arranged(nodes: [Node], spans: [Span], goes_last: [Bool]) -> Bool {
+  require spans.size <= nodes.size == goes_last.size
+
+  every b in 0..spans.size {
+    every a in 0..b {
+      if nodes[a].parent == nodes[b].parent { spans[a].is_beside(spans[b], goes_last[a]) }
+    }
+  }
+}
+
+spec fn Span.is_beside(self, other: Span, is_after: Bool) -> Bool {
+  if is_after { other.end <= @start } else { @end <= other.start }
+}
+
 fn lay_out(nodes: [Node], goes_last: [Bool]) -> Outline {
-  proved require is_tree(nodes)
-  claim result.fits(nodes)
+  proved require is_tree(nodes), goes_last.size == nodes.size
+  claim result.fits(nodes) and are_arranged(nodes, result.spans, goes_last)
 
   spans = place_branches(nodes, goes_last)
   proof pigeonhole_in_range(spans, span => span.start, 0, nodes.size)
@@ -128,8 +151,9 @@ fn mark_largest(nodes: [Node]) -> List<Bool> {
 }
 
 fn place_branches(nodes: [Node], goes_last: [Bool]) -> List<Span> {
-  proved require is_tree(nodes)
+  proved require is_tree(nodes), goes_last.size == nodes.size
   claim result.size == nodes.size and are_nested(nodes, result)
+  claim are_arranged(nodes, result, goes_last)
 
   descendants = count_descendants(nodes)
 
@@ -141,6 +165,10 @@ fn place_branches(nodes: [Node], goes_last: [Bool]) -> List<Span> {
     invariant are_nested(nodes, spans)
     invariant has_room(nodes, spans, free)
     invariant is_unused(nodes, spans, free)
+    invariant are_arranged(nodes, spans, goes_last)
+    invariant every done, span in spans {
+      span.is_beside(free[owner(nodes, done)], goes_last[done])
+    }
 
     prove descendants[index] < size_below(nodes, owner(nodes, index), index) <= nodes.size
     size = 1 + descendants[index]

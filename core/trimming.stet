@@ -96,10 +96,24 @@ pub spec fn are_drawn_right(nodes: [Node], parts: [Part]) -> Bool {
     }
 }
 
+// Siblings are in the order that they have in `nodes`. The roots count as siblings.
+pub spec fn keep_sibling_order(nodes: [Node], parts: [Part]) -> Bool {
+  require every part in parts { 0 <= part.index < nodes.size }
+
+  every j in 0..parts.size {
+    every i in 0..j {
+      if nodes[parts[i].index].parent == nodes[parts[j].index].parent {
+        parts[i].index < parts[j].index
+      }
+    }
+  }
+}
+
 pub fn list_parts(nodes: [Node], outline: Outline, choices: [Choice]) -> List<Part> {
-  proved require outline.fits(nodes), is_allowed(nodes, choices)
+  proved require outline.is_as_given(nodes), is_allowed(nodes, choices)
   claim are_parts_of(nodes, choices, result)
   claim are_drawn_right(nodes, result)
+  claim keep_sibling_order(nodes, result)
 
   depths = find_depths(nodes)
   parts = outline.order
