@@ -32,6 +32,7 @@ pub type Plan {
   decisions: List<List<tables.Decision>>,
 }
   claim @reading.is_as_given(@nodes)
+  claim @outline.has_largest_last(@nodes)
   claim search.are_best(@nodes, @outline, @decisions, @max_budget)
     and search.is_table_for(@nodes, @outline, 0, @steps, @max_budget)
 

@@ -13,6 +13,8 @@ pub data Outline {
 // The lines in `start..end`.
 pub data Span { start: Int, end: Int }
 
+pub spec fn Span.size(self) -> Int { @end - @start }
+
 // Each node has a line of its own, and its span holds just its branch.
 pub spec fn Outline.fits(self, nodes: [Node]) -> Bool {
   is_tree(nodes)
@@ -59,11 +61,40 @@ pub fn Outline.as_given(nodes: [Node]) -> Outline {
   lay_out(nodes, List.filled(nodes.size, false))
 }
 
+// Siblings are in their given order, except that the largest branch comes after the others.
+pub spec fn Outline.has_largest_last(self, nodes: [Node]) -> Bool {
+  @fits(nodes)
+    and (every index, span in @spans { span.size() == branch_size(nodes, index) })
+    and every b in 0..nodes.size {
+      every a in 0..b {
+        if nodes[a].parent == nodes[b].parent {
+          @spans[a].is_beside(@spans[b], is_after: is_largest(nodes, a))
+        }
+      }
+    }
+}
+
+// No sibling has more descendants, and no later one has as many.
+spec fn is_largest(nodes: [Node], index: Int) -> Bool {
+  require 0 <= index < nodes.size
+
+  every other, node in nodes {
+    if node.parent == nodes[index].parent { not outranks(nodes, other, index) }
+  }
+}
+
+spec fn outranks(nodes: [Node], a: Int, b: Int) -> Bool {
+  branch_size(nodes, a) > branch_size(nodes, b)
+    or (branch_size(nodes, a) == branch_size(nodes, b) and a > b)
+}
+
+spec fn branch_size(nodes: [Node], index: Int) -> Int { 1 + size_below(nodes, index, index + 1) }
+
 // The largest branch among siblings is moved after the others. Each of the others then has at most
 // half of its parent's nodes, so the branches around any line end in only about log2(size) places.
 pub fn Outline.largest_last(nodes: [Node]) -> Outline {
   proved require is_tree(nodes)
-  claim result.fits(nodes)
+  claim result.has_largest_last(nodes)
 
   lay_out(nodes, mark_largest(nodes))
 }
@@ -86,6 +117,7 @@ spec fn Span.is_beside(self, other: Span, is_after: Bool) -> Bool {
 fn lay_out(nodes: [Node], goes_last: [Bool]) -> Outline {
   proved require is_tree(nodes), goes_last.size == nodes.size
   claim result.fits(nodes) and are_arranged(nodes, result.spans, goes_last)
+  claim every index, span in result.spans { span.size() == branch_size(nodes, index) }
 
   spans = place_branches(nodes, goes_last)
   proof pigeonhole_in_range(spans, span => span.start, 0, nodes.size)
@@ -138,10 +170,21 @@ fn count_descendants(nodes: [Node]) -> List<Int> {
 // Marks the child of each node that has the most descendants, or the last of those that tie.
 fn mark_largest(nodes: [Node]) -> List<Bool> {
   proved require is_tree(nodes)
+  claim result.size == nodes.size
+  claim every index in 0..nodes.size { result[index] == is_largest(nodes, index) }
 
   descendants = count_descendants(nodes)
   var largest_child: List<Int?> = List.filled(nodes.size + 1, none)
   for index in 0..nodes.size {
+    invariant largest_child.size == nodes.size + 1
+    invariant every parent, found in largest_child {
+      if found is some(child) { 0 <= child < index and owner(nodes, child) == parent }
+    }
+
+    invariant every done in 0..index {
+      largest_child[owner(nodes, done)] is some(child) and not outranks(nodes, done, child)
+    }
+
     edit largest = largest_child[owner(nodes, index)]
     if largest is some(sibling) and descendants[sibling] > descendants[index] { continue }
     largest = index
@@ -154,6 +197,7 @@ fn place_branches(nodes: [Node], goes_last: [Bool]) -> List<Span> {
   proved require is_tree(nodes), goes_last.size == nodes.size
   claim result.size == nodes.size and are_nested(nodes, result)
   claim are_arranged(nodes, result, goes_last)
+  claim every index, span in result { span.size() == branch_size(nodes, index) }
 
   descendants = count_descendants(nodes)
 
@@ -166,6 +210,7 @@ fn place_branches(nodes: [Node], goes_last: [Bool]) -> List<Span> {
     invariant has_room(nodes, spans, free)
     invariant is_unused(nodes, spans, free)
     invariant are_arranged(nodes, spans, goes_last)
+    invariant every done, span in spans { span.size() == branch_size(nodes, done) }
     invariant every done, span in spans {
       span.is_beside(free[owner(nodes, done)], goes_last[done])
     }
