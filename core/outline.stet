@@ -1,6 +1,8 @@
 // Puts a tree's nodes in the order of an outline, where each one is followed by its descendants.
 // A branch is then a range of lines, and can be skipped in one move.
 
+part proofs/outline
+
 import ./tree { Node, is_tree }
 
 pub data Outline {
@@ -99,17 +101,6 @@ pub fn Outline.largest_last(nodes: [Node]) -> Outline {
   lay_out(nodes, mark_largest(nodes))
 }
 
-// Each node comes before its later siblings, or after them all if it's marked to go last.
-spec fn are_arranged(nodes: [Node], spans: [Span], goes_last: [Bool]) -> Bool {
-  require spans.size <= nodes.size == goes_last.size
-
-  every b in 0..spans.size {
-    every a in 0..b {
-      if nodes[a].parent == nodes[b].parent { spans[a].is_beside(spans[b], goes_last[a]) }
-    }
-  }
-}
-
 spec fn Span.is_beside(self, other: Span, is_after: Bool) -> Bool {
   if is_after { other.end <= @start } else { @end <= other.start }
 }
@@ -133,17 +124,6 @@ fn lay_out(nodes: [Node], goes_last: [Bool]) -> Outline {
 
 // A node's parent. The roots are treated as the children of one extra node, after the real ones.
 fn owner(nodes: [Node], index: Int) -> Int { nodes[index].parent else nodes.size }
-
-// How many nodes are in the branches of those children of `parent` whose index is at least `from`.
-spec fn size_below(nodes: [Node], parent: Int, from: Int) -> Int {
-  claim result >= 0
-  decreases nodes.size - from
-
-  if not 0 <= from < nodes.size { return 0 }
-  is_child = (nodes[from].parent else nodes.size) == parent
-  size_below(nodes, parent, from + 1)
-    + if is_child { 1 + size_below(nodes, from, from + 1) } else { 0 }
-}
 
 // How many descendants each node has, including the extra one.
 fn count_descendants(nodes: [Node]) -> List<Int> {
@@ -224,34 +204,6 @@ fn place_branches(nodes: [Node], goes_last: [Bool]) -> List<Span> {
 
   spans
 }
-
-// A placed node's free lines are in its span, and are just enough for its children that are left.
-spec fn has_room(nodes: [Node], spans: [Span], free: [Span]) -> Bool {
-  require spans.size <= nodes.size < free.size
-
-  top = free[nodes.size]
-  0 <= top.start
-    and top.end <= nodes.size
-    and top.end - top.start == size_below(nodes, nodes.size, spans.size)
-    and every index, span in spans {
-      span.start < free[index].start
-        and free[index].end <= span.end
-        and free[index].end - free[index].start == size_below(nodes, index, spans.size)
-    }
-}
-
-// Nothing that's been placed below a node is on that node's free lines.
-spec fn is_unused(nodes: [Node], spans: [Span], free: [Span]) -> Bool {
-  require spans.size <= nodes.size < free.size
-
-  (every span in spans { span.avoids(free[nodes.size]) }) and every a, outer in spans {
-    every b, inner in spans {
-      if a != b and outer.start <= inner.start < outer.end { inner.avoids(free[a]) }
-    }
-  }
-}
-
-spec fn Span.avoids(self, other: Span) -> Bool { @end <= other.start or other.end <= @start }
 
 fn Span.split_off(edit self, size: Int, from_end: Bool) -> Span {
   if from_end {
