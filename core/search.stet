@@ -7,7 +7,7 @@
 
 part proofs/search
 
-import ./outline { Outline }
+import ./outline { Outline, as_much_follows }
 import ./tables {
   Decision, Step, are_in_order, can_afford, choice_for, combine, is_table, value_for,
 }
@@ -21,7 +21,7 @@ pub data Solution {
 }
 
 pub fn solve(nodes: [Node], outline: Outline, max_budget: Int) -> Solution {
-  proved require outline.fits(nodes), tree.values_fit(nodes), max_budget >= 0
+  proved require outline.has_largest_last(nodes), tree.values_fit(nodes), max_budget >= 0
   claim is_table_for(nodes, outline, 0, result.steps, max_budget)
   claim are_best(nodes, outline, result.decisions, max_budget)
 
@@ -45,6 +45,11 @@ pub fn solve(nodes: [Node], outline: Outline, max_budget: Int) -> Solution {
       are_best_for(nodes, outline, done, decisions[done], max_budget)
     }
 
+    // No answer depends on these two, but memory does. Only the tables that will be read again are
+    // held, and there are at most log2(nodes.size + 1) + 1 of them.
+    invariant are_all_needed(outline, line, steps_from)
+    invariant 2.power(count_held(steps_from)) <= 2 * (nodes.size + 1)
+
     index = outline.order[line]
     node = nodes[index]
     end = outline.spans[index].end
@@ -61,6 +66,7 @@ pub fn solve(nodes: [Node], outline: Outline, max_budget: Int) -> Solution {
     if line + 1 < end { steps_from[line + 1] = [] }
     is_last_child = node.parent is some(parent) and outline.spans[parent].end == end
     if not is_last_child { steps_from[end] = [] }
+    proof few_are_needed(nodes, outline, line, steps_from)
   }
 
   Solution { steps: steps_from[0], decisions }

@@ -51,3 +51,46 @@ spec fn is_unused(nodes: [Node], spans: [Span], free: [Span]) -> Bool {
 }
 
 spec fn Span.avoids(self, other: Span) -> Bool { @end <= other.start or other.end <= @start }
+
+// If a branch ends before one that's around it, at least as many lines follow it there as it has.
+pub proof fn as_much_follows(nodes: [Node], outline: Outline, inner: Int, outer: Int) {
+  require outline.has_largest_last(nodes), 0 <= inner < nodes.size, 0 <= outer < nodes.size
+
+  spec span = outline.spans[inner]
+  spec around = outline.spans[outer]
+
+  require around.start <= span.start and span.end < around.end
+
+  claim around.end - span.end >= span.size()
+
+  decreases inner
+
+  if nodes[inner].parent is some(parent) {
+    if outline.spans[parent].end == span.end {
+      as_much_follows(nodes, outline, parent, outer)
+    } else {
+      // The next line has a sibling, so this branch isn't the largest, and that one comes later.
+      prove nodes[outline.order[span.end]].parent == parent
+      prove not is_largest(nodes, inner)
+      prove span.end <= outline.spans[largest_sibling(nodes, inner)].start
+    }
+  }
+}
+
+spec fn largest_sibling(nodes: [Node], index: Int) -> Int {
+  require 0 <= index < nodes.size
+  claim 0 <= result < nodes.size and nodes[result].parent == nodes[index].parent
+  claim is_largest(nodes, result)
+
+  var largest = index
+  for other, node in nodes {
+    invariant 0 <= largest < nodes.size and nodes[largest].parent == nodes[index].parent
+    invariant every done in 0..other {
+      if nodes[done].parent == nodes[index].parent { not outranks(nodes, done, largest) }
+    }
+
+    if node.parent == nodes[index].parent and outranks(nodes, other, largest) { largest = other }
+  }
+
+  largest
+}
