@@ -3,9 +3,9 @@
 
 pub module
 
-import ./core/optimality { nothing_is_better }
+import ./core/optimality { nothing_is_better, ties_go_to_the_fuller }
 import ./core/outline { Outline }
-import ./core/rules { is_allowed, summaries_stand_alone, total_cost, total_value }
+import ./core/rules { is_allowed, summaries_stand_alone, total_cost, total_value, wins_tie }
 import ./core/search
 import ./core/tables
 import ./core/tree
@@ -107,6 +107,18 @@ export fn Plan.trim(self, budget: Budget) -> Trimmed fails BeyondPlan {
     }
   }
 
+  // Of the ways with the same cost and value, it's the fullest at the first node where they differ,
+  // in the outline that has the largest branches last.
+  claim if succeeds {
+    every other: List<Choice> {
+      if is_allowed(@nodes, other)
+          and total_cost(@nodes, other) == result.cost
+          and total_value(@nodes, other) == result.value {
+        wins_tie(@outline.order, result.choices, other)
+      }
+    }
+  }
+
   // Its cost and value are those of the last step that the budget covers.
   claim if succeeds {
     @steps.has(Step { budget: result.cost, value: result.value })
@@ -130,6 +142,16 @@ export fn Plan.trim(self, budget: Budget) -> Trimmed fails BeyondPlan {
 
   // They can't cost less than the step, or a smaller budget would have bought its value.
   proof nothing_is_better(@nodes, @outline, choices, total_cost(@nodes, choices))
+  prove every other: List<Choice> {
+    if is_allowed(@nodes, other)
+        and total_cost(@nodes, other) == step.budget
+        and total_value(@nodes, other) == step.value {
+      wins_tie(@outline.order, choices, other)
+    }
+  } by {
+    ties_go_to_the_fuller(@nodes, @outline, choices, other, step.budget)
+  }
+
   proof rules.allowed_summaries_stand_alone(@nodes, choices)
   parts = trimming.list_parts(@nodes, @reading, choices)
   Trimmed { cost: step.budget, value: step.value, choices, parts }

@@ -1,9 +1,9 @@
-// Proves that no way of trimming a tree is worth more than the search finds. None of this is
-// compiled.
+// Proves that no way of trimming a tree is worth more than the search finds, and which way wins a
+// tie. None of this is compiled.
 
 import ./outline { Outline }
-import ./rules { change_one, is_allowed, total_cost, total_value }
-import ./search { best_from, best_with }
+import ./rules { change_one, fullness, is_allowed, total_cost, total_value, wins_tie }
+import ./search { are_preferred, best_from, best_with, preferred_from }
 import ./tree { Choice, Node }
 
 pub proof fn nothing_is_better(nodes: [Node], outline: Outline, choices: [Choice], budget: Int) {
@@ -53,5 +53,64 @@ proof fn nothing_is_better_from(
     nothing_is_better_from(nodes, outline, rest, following, budget - nodes[index].price(choice))
   } else {
     prove every index in 0..nodes.size { choices[index] == :dropped }
+  }
+}
+
+pub proof fn ties_go_to_the_fuller(
+  nodes: [Node],
+  outline: Outline,
+  chosen: [Choice],
+  other: [Choice],
+  budget: Int,
+) {
+  require outline.fits(nodes), are_preferred(nodes, outline, chosen, budget)
+  require is_allowed(nodes, other), total_cost(nodes, other) <= budget
+  require total_value(nodes, other) == best_from(nodes, outline, 0, budget)
+  claim wins_tie(outline.order, chosen, other)
+
+  prove every at, index in outline.order {
+    if every earlier in 0..at {
+      chosen[outline.order[earlier]] == other[outline.order[earlier]]
+    } {
+      fullness(chosen[index]) >= fullness(other[index])
+    }
+  } by {
+    ties_go_to_the_fuller_from(nodes, outline, other, 0, budget, at)
+  }
+}
+
+// `other` is as good as the search's way from `line` on, and is the same until the line `at`. Its
+// choice there is then one of the best, and the search took the fullest of those.
+proof fn ties_go_to_the_fuller_from(
+  nodes: [Node],
+  outline: Outline,
+  other: [Choice],
+  line: Int,
+  budget: Int,
+  at: Int,
+) {
+  require outline.fits(nodes), 0 <= line <= at < nodes.size
+  require is_allowed_from(nodes, outline, other, line), total_cost(nodes, other) <= budget
+  require total_value(nodes, other) >= best_from(nodes, outline, line, budget)
+  require every earlier in line..at {
+    other[outline.order[earlier]] == preferred_from(nodes, outline, line, budget, earlier)
+  }
+
+  claim fullness(preferred_from(nodes, outline, line, budget, at))
+    >= fullness(other[outline.order[at]])
+  decreases nodes.size - line
+
+  index = outline.order[line]
+  choice = other[index]
+  following = if choice == :kept { line + 1 } else { outline.spans[index].end }
+  prove every skipped in line + 1..following { other[outline.order[skipped]] == :dropped }
+
+  rest = other.with_item_at(index, :dropped)
+  left = budget - nodes[index].price(choice)
+  change_one(nodes, other, index, :dropped)
+  nothing_is_better_from(nodes, outline, rest, following, left)
+  prove best_with(nodes, outline, line, budget, choice) == best_from(nodes, outline, line, budget)
+  if following <= at {
+    ties_go_to_the_fuller_from(nodes, outline, rest, following, left, at)
   }
 }

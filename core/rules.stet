@@ -24,6 +24,25 @@ pub spec fn total_value(nodes: [Node], choices: [Choice]) -> Int {
   range_list(0, nodes.size).sum(index => nodes[index].worth(choices[index]))
 }
 
+// At the first node in `order` where two ways differ, `chosen` has the fuller choice.
+pub spec fn wins_tie(order: [Int], chosen: [Choice], other: [Choice]) -> Bool {
+  require other.size == chosen.size, every index in order { 0 <= index < chosen.size }
+
+  every at, index in order {
+    if every earlier in 0..at { chosen[order[earlier]] == other[order[earlier]] } {
+      fullness(chosen[index]) >= fullness(other[index])
+    }
+  }
+}
+
+pub spec fn fullness(choice: Choice) -> Int {
+  match choice {
+    :kept => 2
+    :summarized => 1
+    :dropped => 0
+  }
+}
+
 pub spec fn is_below(nodes: [Node], index: Int, ancestor: Int) -> Bool {
   require is_tree(nodes), 0 <= index < nodes.size
   decreases index

@@ -4,7 +4,7 @@ part proofs/trimming
 
 import ./outline { Outline }
 import ./rules { depth_of, is_allowed, total_cost, total_value }
-import ./search { are_best, best_from }
+import ./search { are_best, are_preferred, best_from, preferred_from }
 import ./tables { Decision, choice_at }
 import ./tree { Choice, Node }
 
@@ -31,6 +31,7 @@ pub fn choose(
   claim is_allowed(nodes, result)
   claim total_cost(nodes, result) <= budget
   claim total_value(nodes, result) == best_from(nodes, outline, 0, budget)
+  claim are_preferred(nodes, outline, result, budget)
 
   var choices = List.filled(nodes.size, Choice.dropped)
   var left = budget, line = 0
@@ -45,6 +46,11 @@ pub fn choose(
     invariant total_cost(nodes, choices) + left == budget
     invariant total_value(nodes, choices) + best_from(nodes, outline, line, left)
       == best_from(nodes, outline, 0, budget)
+
+    invariant every at, other in outline.order {
+      preferred_from(nodes, outline, 0, budget, at)
+        == if at < line { choices[other] } else { preferred_from(nodes, outline, line, left, at) }
+    }
 
     index = outline.order[line]
     choice = choice_at(decisions[line], left)

@@ -32,6 +32,54 @@ pub spec fn best_with(
   node.worth(choice) + best_from(nodes, outline, following, budget - node.price(choice))
 }
 
+// The fullest of the best choices for the node on this line.
+pub spec fn preferred(nodes: [Node], outline: Outline, line: Int, budget: Int) -> Choice {
+  require outline.fits(nodes), 0 <= line < nodes.size
+
+  if is_best_choice(nodes, outline, line, budget, :kept) { return :kept }
+  if is_best_choice(nodes, outline, line, budget, :summarized) { :summarized } else { :dropped }
+}
+
+pub spec fn is_best_choice(
+  nodes: [Node],
+  outline: Outline,
+  line: Int,
+  budget: Int,
+  choice: Choice,
+) -> Bool {
+  require outline.fits(nodes), 0 <= line < nodes.size
+
+  can_afford(nodes[outline.order[line]], choice, budget)
+    and best_with(nodes, outline, line, budget, choice) == best_from(nodes, outline, line, budget)
+}
+
+// What becomes of the node on the line `at`, if the preferred choice is made from `line` on.
+pub spec fn preferred_from(
+  nodes: [Node],
+  outline: Outline,
+  line: Int,
+  budget: Int,
+  at: Int,
+) -> Choice {
+  require outline.fits(nodes), 0 <= line <= nodes.size, at < nodes.size
+  decreases nodes.size - line
+
+  if at < line { return :dropped }
+  choice = preferred(nodes, outline, line, budget)
+  if at == line { return choice }
+  index = outline.order[line]
+  following = if choice == :kept { line + 1 } else { outline.spans[index].end }
+  preferred_from(nodes, outline, following, budget - nodes[index].price(choice), at)
+}
+
+pub spec fn are_preferred(nodes: [Node], outline: Outline, choices: [Choice], budget: Int) -> Bool {
+  require outline.fits(nodes)
+
+  choices.size == nodes.size and every at, index in outline.order {
+    choices[index] == preferred_from(nodes, outline, 0, budget, at)
+  }
+}
+
 pub spec fn is_table_for(
   nodes: [Node],
   outline: Outline,
@@ -59,8 +107,8 @@ pub spec fn are_best_for(
 
   are_in_order(decisions) and every budget in 0..=max_budget {
     choice = choice_for(decisions, budget)
-    can_afford(nodes[outline.order[line]], choice, budget)
-      and best_with(nodes, outline, line, budget, choice) == best_from(nodes, outline, line, budget)
+    is_best_choice(nodes, outline, line, budget, choice)
+      and choice == preferred(nodes, outline, line, budget)
   }
 }
 

@@ -43,6 +43,7 @@ spec fn outcome(node: Node, next: [Step], after: [Step], budget: Int, choice: Ch
     + value_for(if choice == :kept { next } else { after }, budget - node.price(choice))
 }
 
+// No choice is worth more, and no fuller one is worth as much.
 spec fn is_best(
   node: Node,
   next: [Step],
@@ -56,6 +57,12 @@ spec fn is_best(
     and value >= outcome(node, next, after, budget, :kept)
     and value >= outcome(node, next, after, budget, :summarized)
     and value >= outcome(node, next, after, budget, :dropped)
+    and (if choice != :kept and can_afford(node, :kept, budget) {
+      value > outcome(node, next, after, budget, :kept)
+    })
+    and if choice == :dropped and can_afford(node, :summarized, budget) {
+      value > outcome(node, next, after, budget, :summarized)
+    }
 }
 
 spec fn Offer.is_for(self, node: Node, choice: Choice, rest: [Step]) -> Bool {
