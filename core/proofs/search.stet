@@ -75,8 +75,8 @@ pub spec fn preferred_from(
 pub spec fn are_preferred(nodes: [Node], outline: Outline, choices: [Choice], budget: Int) -> Bool {
   require outline.fits(nodes)
 
-  choices.size == nodes.size and every at, index in outline.order {
-    choices[index] == preferred_from(nodes, outline, 0, budget, at)
+  choices.size == nodes.size and every index, span in outline.spans {
+    choices[index] == preferred_from(nodes, outline, 0, budget, span.start)
   }
 }
 
