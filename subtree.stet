@@ -51,6 +51,7 @@ export fn Plan.new(nodes: [Node], max_budget: Budget = Int.max_value()) -> Plan 
   // Only a malformed tree is refused, and the plan is for the tree and the budget that were given.
   claim succeeds == (tree.is_tree(nodes) and tree.values_fit(nodes))
   claim if succeeds { result.nodes == nodes and result.max_budget == max_budget }
+  claim if fails TreeError(error) { error.is_true_of(nodes) }
   claim never panics
   claim terminates
 
@@ -72,6 +73,7 @@ export fn Plan.new(nodes: [Node], max_budget: Budget = Int.max_value()) -> Plan 
 export fn Plan.trim(self, budget: Budget) -> Trimmed fails BeyondPlan {
   // Every budget that the plan covers gets an answer.
   claim fails == (budget > @max_budget)
+  claim if fails BeyondPlan(error) { error == BeyondPlan { budget, max_budget: @max_budget } }
   claim never panics
   claim terminates
 

@@ -68,8 +68,18 @@ pub spec fn values_fit(nodes: [Node]) -> Bool {
 
 pub spec fn Node.most_worth(self) -> Int { max(0, max(@worth(:kept), @worth(:summarized))) }
 
+// What a refusal says is wrong really is, and of the node that it names.
+pub spec fn TreeError.is_true_of(self, nodes: [Node]) -> Bool {
+  match self {
+    :bad_parent(index) => nodes.get(index)?.parent is some(parent) and not 0 <= parent < index
+    :negative_cost(index) => nodes.get(index) is some(node) and not node.has_valid_costs()
+    :values_too_large => not values_fit(nodes)
+  }
+}
+
 pub fn check(nodes: [Node]) fails TreeError {
   claim succeeds == (is_tree(nodes) and values_fit(nodes))
+  claim if fails TreeError(error) { error.is_true_of(nodes) }
 
   var total = 0
   for index, node in nodes {

@@ -27,4 +27,13 @@ test "the values have to fit in an Int together" {
   expect check([Node { cost: 1, value: -9 }, root, summarized]) fails :values_too_large
 }
 
+test "the first node at fault is the one that's named" {
+  orphan = Node { parent: 9, cost: 1, value: 1 }
+  negative = Node { cost: -1, value: 1 }
+  expect check([root, orphan, negative, orphan]) fails :bad_parent(1)
+  expect check([root, negative, orphan, negative]) fails :negative_cost(1)
+}
+
+expect "{TreeError.negative_cost(3)}" == "node 3 or its summary has a negative cost"
+expect "{TreeError.values_too_large}" == "the values add up to more than 9223372036854775807"
 expect "{TreeError.bad_parent(3)}" == "the parent of node 3 isn't an earlier node"

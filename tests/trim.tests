@@ -55,6 +55,9 @@ test "a budget above the plan's is refused" {
   expect plan.trim(6) fails BeyondPlan { budget: 6, max_budget: 5 }
 }
 
+expect "{BeyondPlan { budget: 6, max_budget: 5 }}"
+  == "a budget of 6 is above the plan's max_budget, 5"
+
 test "the largest and smallest numbers are exact" {
   largest = Int.max_value()
   plan = Plan([
