@@ -42,6 +42,15 @@ class SubtreeTest(unittest.TestCase):
         self.assertEqual([step.budget for step in plan.steps()], [0, 2, 7])
         self.assertEqual(plan.next_step(6), Step(budget=7, value=7))
 
+    def test_parts_arrive_in_order_with_their_depths(self):
+        plan = Plan([
+            Node(cost=1, value=1),
+            Node(cost=1, value=1),
+            Node(parent=0, cost=9, value=1, summary=Summary(cost=1, value=1)),
+        ])
+        parts = [(part.index, part.depth, part.is_summary) for part in plan.trim(3).parts]
+        self.assertEqual(parts, [(0, 0, False), (2, 1, True), (1, 0, False)])
+
     def test_bad_input_raises(self):
         self.assertRaises(TreeError.negative_cost, Plan, [Node(cost=-1, value=1)])
         self.assertRaises(BeyondPlan, Plan([], 3).trim, 4)
