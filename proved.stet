@@ -45,10 +45,6 @@ pub proof fn max_budget_changes_no_result(
       a.trim(budget).choices[index] == b.trim(budget).choices[index]
     }
   }
-
-  prove if Plan.new(nodes, smaller) returns a and Plan.new(nodes, larger) returns b {
-    a.trim(budget).choices == b.trim(budget).choices
-  }
 }
 
 pub proof fn the_steps_run_from_0_to_max_budget(plan: Plan) {

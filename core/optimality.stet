@@ -109,6 +109,8 @@ proof fn ties_go_to_the_fuller_from(
   left = budget - nodes[index].price(choice)
   change_one(nodes, other, index, :dropped)
   nothing_is_better_from(nodes, outline, rest, following, left)
+
+  // So what `other` does with this line's node is one of the best choices.
   prove best_with(nodes, outline, line, budget, choice) == best_from(nodes, outline, line, budget)
   if following <= at {
     ties_go_to_the_fuller_from(nodes, outline, rest, following, left, at)

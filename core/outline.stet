@@ -113,11 +113,7 @@ fn lay_out(nodes: [Node], goes_last: [Bool]) -> Outline {
   spans = place_branches(nodes, goes_last)
   proof pigeonhole_in_range(spans, span => span.start, 0, nodes.size)
   var order = List.filled(nodes.size, 0)
-  for index, span in spans {
-    invariant every done in 0..index { order[spans[done].start] == done }
-
-    order[span.start] = index
-  }
+  for index, span in spans { order[span.start] = index }
 
   Outline { order, spans }
 }
@@ -156,7 +152,6 @@ fn mark_largest(nodes: [Node]) -> List<Bool> {
   descendants = count_descendants(nodes)
   var largest_child: List<Int?> = List.filled(nodes.size + 1, none)
   for index in 0..nodes.size {
-    invariant largest_child.size == nodes.size + 1
     invariant every parent, found in largest_child {
       if found is some(child) { 0 <= child < index and owner(nodes, child) == parent }
     }
@@ -189,8 +184,6 @@ fn place_branches(nodes: [Node], goes_last: [Bool]) -> List<Span> {
     invariant are_nested(nodes, spans)
     invariant has_room(nodes, spans, free)
     invariant is_unused(nodes, spans, free)
-    invariant are_arranged(nodes, spans, goes_last)
-    invariant every done, span in spans { span.size() == branch_size(nodes, done) }
     invariant every done, span in spans {
       span.is_beside(free[owner(nodes, done)], goes_last[done])
     }

@@ -69,7 +69,6 @@ pub fn combine(node: Node, next: [Step], after: [Step], max_budget: Int) -> Comb
     prove if steps.last() is some(last) { last.value <= best.value } by {
       spec earlier = choice_for(decisions, budget - 1)
       spec left = budget - node.price(earlier)
-      prove is_best(node, next, after, budget - 1, earlier, value_for(steps, budget - 1))
       value_never_falls(if earlier == :kept { next } else { after }, left - 1, left)
     }
 

@@ -125,7 +125,6 @@ pub fn list_parts(nodes: [Node], outline: Outline, choices: [Choice]) -> List<Pa
   parts = outline.order
     .filter(index => choices[index] != :dropped)
     .map(index => Part { index, depth: depths[index], is_summary: choices[index] == :summarized })
-  prove are_parts_of(nodes, choices, parts)
   proof outline_draws_right(nodes, outline, choices, parts)
   parts
 }
@@ -136,8 +135,7 @@ fn find_depths(nodes: [Node]) -> List<Int> {
   claim every index, depth in result { depth == depth_of(nodes, index) }
 
   var depths = List<Int>()
-  for index, node in nodes {
-    invariant depths.size == index
+  for node in nodes {
     invariant every done, depth in depths { depth == depth_of(nodes, done) }
 
     depths.push(if node.parent is some(parent) { depths[parent] + 1 } else { 0 })

@@ -71,7 +71,6 @@ pub proof fn as_much_follows(nodes: [Node], outline: Outline, inner: Int, outer:
     } else {
       // The next line has a sibling, so this branch isn't the largest, and that one comes later.
       prove nodes[outline.order[span.end]].parent == parent
-      prove not is_largest(nodes, inner)
       prove span.end <= outline.spans[largest_sibling(nodes, inner)].start
     }
   }

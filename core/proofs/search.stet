@@ -180,6 +180,7 @@ proof fn few_are_needed(nodes: [Node], outline: Outline, line: Int, steps_from: 
     }
   }
 
+  // A table that's needed is at the end of one of those branches, so the distances double.
   prove are_spread_out(line, steps_from)
 
   few_fit(line, steps_from, nodes.size - line + 1)

@@ -27,7 +27,6 @@ proof fn outline_draws_right(nodes: [Node], outline: Outline, choices: [Choice],
     }
   } by {
     if nodes[part.index].parent is some(parent) {
-      prove choices[parent] == :kept
       if parts.find_where(other => other.index == parent) is some(parent_at) {
         drawn_under_parent(nodes, outline, parts, at, parent_at)
       }
