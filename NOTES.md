@@ -13,8 +13,12 @@
 4. No other way of trimming the tree within my budget is worth more.
 5. A larger budget never gives me a lower value.
 6. The budgets that are listed are exactly those at which a better result becomes possible.
+7. If I list the parts in order and indent each by its depth, every node is under its own parent, and siblings are in the order that I gave.
+8. Planning never holds a table for each node. It holds about log2(nodes) of them at most, whatever the tree's shape.
 
 ## Other rules
 - Between results of the same value and cost, keeping beats summarizing, which beats dropping, at the first node where they differ. For this, nodes count in the order of an outline, but with the largest branch among siblings last.
-- So a node that costs nothing and is worth nothing is kept whenever its parent is.
+- The largest branch is the one with the most nodes, or the last of those if several have as many.
+- A node that costs nothing and is worth nothing is kept whenever its parent is.
 - A result doesn't depend on the plan's `max_budget`, and is the same from one step until the next.
+- If a tree has several faults, the error is for the first that's met, going through the nodes in order.

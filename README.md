@@ -44,6 +44,8 @@ A tree is a list of nodes. Your own data stays with you, and results refer to it
 | `plan.steps()` | Budget 0, and then each budget up to `max_budget` at which the best value rises, with that value. |
 | `plan.next_step(budget)` | The first of those steps above a budget, or none. |
 
+To draw the trimmed tree, list `parts` in order and indent each by its `depth`, as the example does. Siblings are in the order that they have in your list.
+
 A budget can't be negative, so check one that comes from outside with `Budget.of(number)`.
 
 ## From Python
@@ -56,7 +58,7 @@ print(plan.trim(10).value)  # 7
 ```
 
 ## Speed
-Planning combines tables of the best value per budget, from the leaves upward. It takes time in proportion to the number of nodes times the size of a table, and a tree may be of any depth. Each `trim` then takes about 20 ms for a million nodes. These are the slowest of four shapes of random tree in bench/main.stet:
+Planning combines tables of the best value per budget, from the leaves upward. It takes time in proportion to the number of nodes times the size of a table, and a tree may be of any depth. Each `trim` then takes about 20 ms for a million nodes. These are the slowest of the five shapes of random tree that bench/main.stet times:
 
 | Nodes | `max_budget` | Planning | Memory |
 |-:|-:|-:|-:|
@@ -68,14 +70,24 @@ Planning combines tables of the best value per budget, from the leaves upward. I
 A table only has the budgets at which the value rises, so at most `max_budget + 1` of them. Give the smallest `max_budget` that you need: with large, irregular costs and values and no limit, a table can double with each node. Memory also grows with how often a node's best choice changes with the budget. A tree built to make that happen at most budgets took 600 MB at the second size above.
 
 ## What's proved
-For every tree and every budget that a plan covers (subtree.stet and proved.stet, in the terms of core/rules.stet):
+For every tree and every budget that a plan covers (subtree.stet and proved.stet, in the terms of core/rules.stet and core/trimming.stet):
 - A node is only kept or summarized if its parent is kept.
 - A summary never appears along with anything that it replaces.
 - The cost never exceeds the budget, and the stated cost and value are the real totals.
-- No other way to trim the tree within the budget is worth more, and no cheaper way is worth as much.
+- No other way to trim the tree within the budget is worth more, and no cheaper way is worth as much. Exact ties are settled as NOTES.md says.
 - A larger budget never gives a lower value.
-- The steps after budget 0 are exactly the budgets at which the value rises, and trimming to one gives its value. `next_step` gives the first step above a budget.
-- `parts` has each kept or summarized node once, after its parent, and nothing else.
-- `Plan` and `trim` fail in just the cases above. They always end, and never panic or overflow, given enough memory.
+- The steps start at budget 0. The rest are exactly the budgets up to `max_budget` at which the value rises, and trimming to one gives its value. `next_step` gives the first step above a budget.
+- A result is the same from one step until the next, and doesn't depend on `max_budget`.
+- `parts` has each kept or summarized node once, and nothing else.
+- A part's `depth` is the number of its node's ancestors. Its parent comes before it, and is the nearest earlier part that's less deep, so an indented list shows every node under its own parent. Siblings stay in their given order, and so do roots.
+- `Plan` and `trim` fail in just the cases above. The fault that a `TreeError` names is really there, and a `BeyondPlan` has the right numbers. Both calls always end, and never panic or overflow, given enough memory.
 
-Only tested: each part's `depth`, the rest of the order of `parts`, how exact ties are settled, which `TreeError` a bad tree gets, and calls from Python. The tests also compare results with a model that tries every way to trim a small tree. That a budget isn't negative is checked at run time. Time and memory were only measured.
+Planning lets go of each table once it's done with it. From one node to the next it holds at most log2(nodes + 1) + 1 tables, which is 20 for a million nodes, whatever the tree's shape. That's proved as two invariants of the loop in core/search.stet. The proof counts tables and not bytes, and leaves out the choices that a plan keeps for each node.
+
+## What isn't proved
+- Memory in bytes is only tested. test/memory.stet fails if a random tree of 10,000 nodes, in any of five shapes, takes over 100 MB at a `max_budget` of 10,000. They take at most 26 MB today.
+- Also only tested: which fault is named when a tree has several, the wording of errors, and calls from Python.
+- That a budget isn't negative is checked at run time.
+- Time was only measured, and no test limits it.
+
+As a check on the claims themselves, the tests compare results with a model that tries every way to trim a tree of up to 8 nodes, and draw the parts of trees of 300 nodes as a caller would.
