@@ -1,28 +1,21 @@
 // Checks that planning lets go of the tables that it's done with. No answer would show it if they
-// were kept, so this measures the process's peak memory.
+// were kept, so each tree is planned under limits, and the script fails if it goes over one.
 
-import subtree { Plan }
-import unix
+import subtree { Node, Plan }
+import tasks
 import ../bench/shapes { Shape, random_tree }
 
 const size = 10_000
 const max_budget = 10_000
 
-// These trees take about 25 MB. Keeping a table for each node takes over 2,000 MB.
-const limit_mb = 100
+// These trees take at most about 25 MB and 1 s. Keeping a table for each node takes over 2,000 MB.
+const limits = tasks.Limits { memory: 100_000_000, cpu: :total(20s) }
 
-data TooMuchMemory { shape: Shape, peak_mb: Int, limit_mb: Int }
-
-fn peak_memory_mb() -> Int {
-  :ok(_, _, bytes) = Process.resource_usage() else panic("a process can read its own usage")
-  bytes / 1_000_000
+fn plan_within_limits(name: Str, nodes: [Node]) {
+  Console.print("Planning the {name} tree")
+  _ = tasks.isolated(limits, () => Plan(nodes, max_budget).trim(max_budget))
 }
 
 fn main() {
-  for shape in Shape.all {
-    trimmed = Plan(random_tree(shape, size), max_budget).trim(max_budget)
-    peak_mb = peak_memory_mb()
-    Console.print("{shape}: worth {trimmed.value}, with a peak of {peak_mb} MB so far")
-    if peak_mb > limit_mb { fail TooMuchMemory { shape, peak_mb, limit_mb } }
-  }
+  for shape in Shape.all { plan_within_limits(shape.name, random_tree(shape, size)) }
 }
