@@ -1,5 +1,5 @@
-// Checks that planning lets go of the tables that it's done with. No answer would show it if they
-// were kept, so each tree is planned under limits, and the script fails if it goes over one.
+// Checks that planning keeps nothing as large as a table for each node. No answer would show it if
+// it did, so each tree is planned under limits, and the script fails if it goes over one.
 
 import subtree { Node, Plan }
 import tasks
@@ -16,6 +16,14 @@ fn plan_within_limits(name: Str, nodes: [Node]) {
   _ = tasks.isolated(limits, () => Plan(nodes, max_budget).trim(max_budget))
 }
 
+// The last few nodes are worth the most, and can use up any even budget. So each of the others is
+// worth keeping only when the budget that's left is odd, and its best choice flips at every budget.
+fn flipping_tree() -> List<Node> {
+  large = List.filled_by(13, bit => Node { cost: 2 << bit, value: (10 * size) << bit })
+  List.filled_by(size - large.size, index => Node { cost: 1, value: size - index }) + large
+}
+
 fn main() {
   for shape in Shape.all { plan_within_limits(shape.name, random_tree(shape, size)) }
+  plan_within_limits("flipping", flipping_tree())
 }
