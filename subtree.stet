@@ -35,6 +35,8 @@ pub type Plan {
   claim @outline.has_largest_last(@nodes)
   claim search.are_best(@nodes, @outline, @decisions, @max_budget)
     and search.is_table_for(@nodes, @outline, 0, @steps, @max_budget)
+  // However often a node's best choice changes with the budget, little is kept for it.
+  claim every decisions in @decisions { tables.are_few(decisions, @max_budget) }
 
 // A plan was asked about a budget that it doesn't cover, where its answer might not be the best.
 pub data BeyondPlan { budget: Int, max_budget: Int }

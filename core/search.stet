@@ -24,6 +24,7 @@ pub fn solve(nodes: [Node], outline: Outline, max_budget: Int) -> Solution {
   proved require outline.has_largest_last(nodes), tree.values_fit(nodes), max_budget >= 0
   claim is_table_for(nodes, outline, 0, result.steps, max_budget)
   claim are_best(nodes, outline, result.decisions, max_budget)
+  claim every for_line in result.decisions { tables.are_few(for_line, max_budget) }
 
   var decisions = List.filled(nodes.size, List<Decision>())
   var steps_from = List.filled(nodes.size + 1, List<Step>())
