@@ -15,6 +15,7 @@
 6. The budgets that are listed are exactly those at which a better result becomes possible.
 7. If I list the parts in order and indent each by its depth, every node is under its own parent, and siblings are in the order that I gave.
 8. Planning never holds a table for each node. It holds about log2(nodes) of them at most, whatever the tree's shape.
+9. A plan keeps about two bits at most for each node and budget, however often the best choices change.
 
 ## Other rules
 - Between results of the same value and cost, keeping beats summarizing, which beats dropping, at the first node where they differ. For this, nodes count in the order of an outline, but with the largest branch among siblings last.

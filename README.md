@@ -62,12 +62,14 @@ Planning combines tables of the best value per budget, from the leaves upward. I
 
 | Nodes | `max_budget` | Planning | Memory |
 |-:|-:|-:|-:|
-| 1,000 | 10,000 | 0.07 s | 13 MB |
-| 10,000 | 10,000 | 0.8 s | 24 MB |
-| 10,000 | 100,000 | 7 s | 56 MB |
-| 1,000,000 | 1,000 | 9 s | 580 MB |
+| 1,000 | 10,000 | 0.07 s | 2 MB |
+| 10,000 | 10,000 | 0.8 s | 9 MB |
+| 10,000 | 100,000 | 8 s | 34 MB |
+| 1,000,000 | 1,000 | 9 s | 320 MB |
 
-A table only has the budgets at which the value rises, so at most `max_budget + 1` of them. Give the smallest `max_budget` that you need: with large, irregular costs and values and no limit, a table can double with each node. Memory also grows with how often a node's best choice changes with the budget. A tree built to make that happen at most budgets took 600 MB at the second size above.
+A table only has the budgets at which the value rises, so at most `max_budget + 1` of them. Give the smallest `max_budget` that you need: with large, irregular costs and values and no limit, a table can double with each node.
+
+Memory also grows with how often a node's best choice changes with the budget. A plan keeps 9 bytes for each change, or about 2 bits for each budget if that's less. A tree built so that every choice flips at every step takes 32 MB at the second size above. With its costs and `max_budget` 1,000 times as large it takes 900 MB, so count costs in the coarsest unit that you can.
 
 ## What's proved
 For every tree and every budget that a plan covers (subtree.stet and proved.stet, in the terms of core/rules.stet and core/trimming.stet):
@@ -82,12 +84,11 @@ For every tree and every budget that a plan covers (subtree.stet and proved.stet
 - A part's `depth` is the number of its node's ancestors. Its parent comes before it, and is the nearest earlier part that's less deep, so an indented list shows every node under its own parent. Siblings stay in their given order, and so do roots.
 - `Plan` and `trim` fail in just the cases above. The fault that a `TreeError` names is really there, and a `BeyondPlan` has the right numbers. Both calls always end, and never panic or overflow, given enough memory.
 
-Planning lets go of each table once it's done with it. From one node to the next it holds at most log2(nodes + 1) + 1 tables, which is 20 for a million nodes, whatever the tree's shape. That's proved as two invariants of the loop in core/search.stet. The proof counts tables and not bytes, and leaves out the choices that a plan keeps for each node.
+Planning lets go of each table once it's done with it. From one node to the next it holds at most log2(nodes + 1) + 1 tables, which is 20 for a million nodes, whatever the tree's shape. That's proved as two invariants of the loop in core/search.stet. It's also proved that a plan keeps each node's choices in at most `max_budget / 32 + 1` entries, however often they change. These proofs count tables and entries, and not bytes.
 
 ## What isn't proved
-- Memory in bytes is only tested. test/memory.stet fails if a random tree of 10,000 nodes, in any of five shapes, takes over 100 MB at a `max_budget` of 10,000. They take at most 26 MB today.
+- Time, and memory in bytes, are only tested. test/memory.stet plans seven trees of 10,000 nodes with tables of up to 10,001 steps, and fails if one takes over 100 MB or 20 s. They take at most 32 MB and about 1 s today.
 - Also only tested: which fault is named when a tree has several, the wording of errors, and calls from Python.
 - That a budget isn't negative is checked at run time.
-- Time was only measured, and no test limits it.
 
 As a check on the claims themselves, the tests compare results with a model that tries every way to trim a tree of up to 8 nodes, and draw the parts of trees of 300 nodes as a caller would.

@@ -7,6 +7,7 @@ import ./core/optimality { nothing_is_better, ties_go_to_the_fuller }
 import ./core/outline { Outline }
 import ./core/rules { is_allowed, summaries_stand_alone, total_cost, total_value, wins_tie }
 import ./core/search
+import ./core/stored { Decisions }
 import ./core/tables
 import ./core/tree
 import ./core/trimming
@@ -29,14 +30,14 @@ pub type Plan {
   // The order in which parts are listed, and the one that the decisions follow.
   reading: Outline,
   outline: Outline,
-  decisions: List<List<tables.Decision>>,
+  decisions: List<Decisions>,
 }
   claim @reading.is_as_given(@nodes)
   claim @outline.has_largest_last(@nodes)
   claim search.are_best(@nodes, @outline, @decisions, @max_budget)
     and search.is_table_for(@nodes, @outline, 0, @steps, @max_budget)
   // However often a node's best choice changes with the budget, little is kept for it.
-  claim every decisions in @decisions { tables.are_few(decisions, @max_budget) }
+  claim every decisions in @decisions { decisions.size() <= @max_budget / 32 + 1 }
 
 // A plan was asked about a budget that it doesn't cover, where its answer might not be the best.
 pub data BeyondPlan { budget: Int, max_budget: Int }

@@ -8,25 +8,24 @@
 part proofs/search
 
 import ./outline { Outline, as_much_follows }
-import ./tables {
-  Decision, Step, are_in_order, can_afford, choice_for, combine, is_table, value_for,
-}
+import ./stored { Decisions }
+import ./tables { Step, can_afford, combine, is_table, value_for }
 import ./tree { Choice, Node }
 
 pub data Solution {
   // The table for the whole tree.
   steps: List<Step>,
   // For each line, what to do with its node, by the budget that's left when it's reached.
-  decisions: List<List<Decision>>,
+  decisions: List<Decisions>,
 }
 
 pub fn solve(nodes: [Node], outline: Outline, max_budget: Int) -> Solution {
   proved require outline.has_largest_last(nodes), tree.values_fit(nodes), max_budget >= 0
   claim is_table_for(nodes, outline, 0, result.steps, max_budget)
   claim are_best(nodes, outline, result.decisions, max_budget)
-  claim every for_line in result.decisions { tables.are_few(for_line, max_budget) }
+  claim every for_line in result.decisions { for_line.size() <= max_budget / 32 + 1 }
 
-  var decisions = List.filled(nodes.size, List<Decision>())
+  var decisions = List.filled(nodes.size, Decisions.listed([]))
   var steps_from = List.filled(nodes.size + 1, List<Step>())
   steps_from[nodes.size] = [Step { budget: 0, value: 0 }]
 
@@ -58,9 +57,9 @@ pub fn solve(nodes: [Node], outline: Outline, max_budget: Int) -> Solution {
     proof ceiling_has_room(nodes, outline, line, end)
     combined = combine(node, steps_from[line + 1], steps_from[end], max_budget)
     prove is_table_for(nodes, outline, line, combined.steps, max_budget)
-    prove are_best_for(nodes, outline, line, combined.decisions, max_budget)
     steps_from[line] = take combined.steps
-    decisions[line] = take combined.decisions
+    decisions[line] = Decisions.of(combined.decisions)
+    prove are_best_for(nodes, outline, line, decisions[line], max_budget)
 
     // Tables are large, so one is only kept while the branch of an ancestor ends at its line.
     // In an outline that has the largest branches last, those are few however deep the tree is.

@@ -22,7 +22,8 @@ pub fn combine(node: Node, next: [Step], after: [Step], max_budget: Int) -> Comb
   proved require max(top_value(next), top_value(after)) + node.most_worth() <= Int.max_value()
   claim is_table(result.steps)
     and top_value(result.steps) <= max(top_value(next), top_value(after)) + node.most_worth()
-  claim are_in_order(result.decisions) and are_few(result.decisions, max_budget)
+  claim are_in_order(result.decisions)
+  claim every decision in result.decisions { decision.budget <= max_budget }
   claim every step in result.steps { step.budget <= max_budget }
   claim every b in 0..=max_budget {
     is_best(node, next, after, b, choice_for(result.decisions, b), value_for(result.steps, b))

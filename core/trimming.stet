@@ -5,7 +5,7 @@ part proofs/trimming
 import ./outline { Outline }
 import ./rules { depth_of, is_allowed, total_cost, total_value }
 import ./search { are_best, are_preferred, best_from, preferred_from }
-import ./tables { Decision, choice_at }
+import ./stored { Decisions }
 import ./tree { Choice, Node }
 
 pub data Trimmed {
@@ -24,7 +24,7 @@ pub data Part { index: Int, depth: Int, is_summary: Bool }
 pub fn choose(
   nodes: [Node],
   outline: Outline,
-  decisions: [List<Decision>],
+  decisions: [Decisions],
   budget: Int,
 ) -> List<Choice> {
   proved require budget >= 0, are_best(nodes, outline, decisions, budget)
@@ -53,7 +53,7 @@ pub fn choose(
     }
 
     index = outline.order[line]
-    choice = choice_at(decisions[line], left)
+    choice = decisions[line].choice_at(left)
     proof rules.change_one(nodes, choices, index, choice)
     choices[index] = choice
     left -= nodes[index].cost_if(choice)

@@ -8,12 +8,12 @@ import ../bench/shapes { Shape, random_tree }
 const size = 10_000
 const max_budget = 10_000
 
-// These trees take at most about 25 MB and 1 s. Keeping a table for each node takes over 2,000 MB.
+// These trees take at most about 30 MB and 1 s. Keeping a table for each node takes over 2,000 MB.
 const limits = tasks.Limits { memory: 100_000_000, cpu: :total(20s) }
 
-fn plan_within_limits(name: Str, nodes: [Node]) {
+fn plan_within_limits(name: Str, nodes: [Node], budget: Int = max_budget) {
   Console.print("Planning the {name} tree")
-  _ = tasks.isolated(limits, () => Plan(nodes, max_budget).trim(max_budget))
+  _ = tasks.isolated(limits, () => Plan(nodes, budget).trim(budget))
 }
 
 // The last few nodes are worth the most, and can use up any even budget. So each of the others is
@@ -26,4 +26,10 @@ fn flipping_tree() -> List<Node> {
 fn main() {
   for shape in Shape.all { plan_within_limits(shape.name, random_tree(shape, size)) }
   plan_within_limits("flipping", flipping_tree())
+
+  // These costs are too far apart for packing to hide a list of choices that's longer than it
+  // needs to be.
+  spread =
+    random_tree(:flat, size).map(node => Node { ..node, cost: node.cost * 1000, summary: none })
+  plan_within_limits("spread", spread, max_budget * 1000)
 }

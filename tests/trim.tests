@@ -100,3 +100,19 @@ test "the value rises at each step, and stays level between them" (sketches: Lis
     }
   }
 }
+
+// These units change whether a node's choices are packed, and where its rows of 32 budgets end.
+test "the unit of cost changes no choice" (sketches: List<Sketch>) {
+  nodes = tree_of(sketches)
+  unit = each(3, 31, 32, 33, 1000)
+  scaled = nodes.map(node => Node {
+    ..node,
+    cost: node.cost * unit,
+    summary: node.summary.map(summary => Summary { ..summary, cost: summary.cost * unit }),
+  })
+
+  (plan, scaled_plan) = (Plan(nodes), Plan(scaled))
+  for budget in 0..=70 {
+    expect scaled_plan.trim(budget * unit).choices == plan.trim(budget).choices
+  }
+}

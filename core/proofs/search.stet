@@ -100,13 +100,13 @@ pub spec fn are_best_for(
   nodes: [Node],
   outline: Outline,
   line: Int,
-  decisions: [Decision],
+  decisions: Decisions,
   max_budget: Int,
 ) -> Bool {
   require outline.fits(nodes), 0 <= line < nodes.size
 
-  are_in_order(decisions) and every budget in 0..=max_budget {
-    choice = choice_for(decisions, budget)
+  decisions.is_valid() and every budget in 0..=max_budget {
+    choice = decisions.choice_for(budget)
     is_best_choice(nodes, outline, line, budget, choice)
       and choice == preferred(nodes, outline, line, budget)
   }
@@ -115,7 +115,7 @@ pub spec fn are_best_for(
 pub spec fn are_best(
   nodes: [Node],
   outline: Outline,
-  decisions: [List<Decision>],
+  decisions: [Decisions],
   max_budget: Int,
 ) -> Bool {
   outline.fits(nodes) and decisions.size == nodes.size and every line in 0..nodes.size {

@@ -18,11 +18,6 @@ pub spec fn are_in_order(decisions: [Decision]) -> Bool {
   }
 }
 
-// A table can have a step for every budget, so this is a small part of one.
-pub spec fn are_few(decisions: [Decision], max_budget: Int) -> Bool {
-  decisions.size <= max_budget / 32 + 1
-}
-
 pub spec fn value_for(steps: [Step], budget: Int) -> Int {
   last = steps.last() else return 0
   if last.budget <= budget { last.value } else { value_for(steps[..steps.size - 1], budget) }
