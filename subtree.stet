@@ -165,6 +165,8 @@ export fn Plan.trim(self, budget: Budget) -> Trimmed fails BeyondPlan {
 // Budget 0, and then each budget at which a greater value becomes possible, in rising order.
 export fn Plan.steps(self) -> [Step] {
   claim tables.is_table(result)
+  claim never panics
+  claim terminates
 
   @steps
 }
@@ -172,6 +174,8 @@ export fn Plan.steps(self) -> [Step] {
 // The smallest budget that buys more than this one does, if there's one up to `max_budget`.
 export fn Plan.next_step(self, budget: Budget) -> Step? {
   claim result == @steps.first_where(step => step.budget > budget)
+  claim never panics
+  claim terminates
 
   @steps.get(@steps.partition_point(step => step.budget <= budget))
 }

@@ -16,7 +16,7 @@ test "the steps are the budgets at which the value rises" {
 test "the next step is the first one above a budget" {
   plan = Plan(chapter)
   expect plan.next_step(each(2, 6)) == Step { budget: 7, value: 7 }
-  expect plan.next_step(12) is none
+  expect plan.next_step(each(12, Int.max_value())) is none
   expect Plan(chapter, 11).next_step(9) is none
 }
 
