@@ -22,4 +22,4 @@
 - The largest branch is the one with the most nodes, or the last of those if several have as many.
 - A node that costs nothing and is worth nothing is kept whenever its parent is.
 - A result doesn't depend on the plan's `max_budget`, and is the same from one step until the next.
-- If a tree has several faults, the error is for the first that's met, going through the nodes in order.
+- If a tree has several faults, the error is for the first that's met, going through the nodes in order. If that node has several, it may be any of them.

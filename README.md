@@ -82,14 +82,14 @@ For every tree and every budget that a plan covers (subtree.stet and proved.stet
 - A result is the same from one step until the next, and doesn't depend on `max_budget`.
 - `parts` has each kept or summarized node once, and nothing else.
 - A part's `depth` is the number of its node's ancestors. Its parent comes before it, and is the nearest earlier part that's less deep, so an indented list shows every node under its own parent. Siblings stay in their given order, and so do roots.
-- `Plan` and `trim` fail in just the cases above. The fault that a `TreeError` names is really there, and a `BeyondPlan` has the right numbers.
+- `Plan` and `trim` fail in just the cases above. The fault that a `TreeError` names is really there, and no earlier node has one. A `BeyondPlan` has the right numbers.
 - All four calls always end, and never panic or overflow, given enough memory.
 
 Planning lets go of each table once it's done with it. From one node to the next it holds at most log2(nodes + 1) + 1 tables, which is 20 for a million nodes, whatever the tree's shape. That's proved as two invariants of the loop in core/search.stet. It's also proved that a plan keeps each node's choices in at most `max_budget / 32 + 1` entries, however often they change. These proofs count tables and entries, and not bytes.
 
 ## What isn't proved
 - Time, and memory in bytes, are only tested. test/memory.stet plans seven trees of 10,000 nodes with tables of up to 10,001 steps, and fails if one takes over 100 MB or 20 s. They take at most 32 MB and about 1 s today.
-- Also only tested: which fault is named when a tree has several, the wording of errors, and calls from Python.
+- Also only tested: that a `max_budget` that's left out covers every budget, the wording of errors, and calls from Python.
 - That a budget isn't negative is checked at run time.
 
 As a check on the claims themselves, the tests compare results with a model that tries every way to trim a tree of up to 8 nodes, and draw the parts of trees of 300 nodes as a caller would.

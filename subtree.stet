@@ -54,7 +54,7 @@ export fn Plan.new(nodes: [Node], max_budget: Budget = Int.max_value()) -> Plan 
   // Only a malformed tree is refused, and the plan is for the tree and the budget that were given.
   claim succeeds == (tree.is_tree(nodes) and tree.values_fit(nodes))
   claim if succeeds { result.nodes == nodes and result.max_budget == max_budget }
-  claim if fails TreeError(error) { error.is_true_of(nodes) }
+  claim if fails TreeError(error) { error.is_true_of(nodes) and error.is_first_in(nodes) }
   claim never panics
   claim terminates
 

@@ -77,12 +77,22 @@ pub spec fn TreeError.is_true_of(self, nodes: [Node]) -> Bool {
   }
 }
 
+// Going through the nodes in order, this fault is there as soon as any is.
+pub spec fn TreeError.is_first_in(self, nodes: [Node]) -> Bool {
+  every count in 0..=nodes.size {
+    (is_tree(nodes[..count]) and values_fit(nodes[..count])) or @is_true_of(nodes[..count])
+  }
+}
+
 pub fn check(nodes: [Node]) fails TreeError {
   claim succeeds == (is_tree(nodes) and values_fit(nodes))
-  claim if fails TreeError(error) { error.is_true_of(nodes) }
+  claim if fails TreeError(error) { error.is_true_of(nodes) and error.is_first_in(nodes) }
 
   var total = 0
   for index, node in nodes {
+    invariant is_tree(nodes[..index]) and total == nodes[..index].sum(done => done.most_worth())
+    invariant every count in 0..=index { values_fit(nodes[..count]) }
+
     if node.parent is some(parent) and not 0 <= parent < index { fail :bad_parent(index) }
     if node.cost < 0 { fail :negative_cost(index) }
     if node.summary is some(summary) and summary.cost < 0 { fail :negative_cost(index) }

@@ -32,6 +32,10 @@ test "the first node at fault is the one that's named" {
   negative = Node { cost: -1, value: 1 }
   expect check([root, orphan, negative, orphan]) fails :bad_parent(1)
   expect check([root, negative, orphan, negative]) fails :negative_cost(1)
+
+  priceless = Node { cost: 1, value: Int.max_value() }
+  expect check([root, priceless, orphan, negative]) fails :values_too_large
+  expect check([root, orphan, priceless]) fails :bad_parent(1)
 }
 
 expect "{TreeError.negative_cost(3)}" == "node 3 or its summary has a negative cost"
