@@ -20,6 +20,6 @@
 ## Other rules
 - Between results of the same value and cost, keeping beats summarizing, which beats dropping, at the first node where they differ. For this, nodes count in the order of an outline, but with the largest branch among siblings last.
 - The largest branch is the one with the most nodes, or the last of those if several have as many.
-- A node that costs nothing and is worth nothing is kept whenever its parent is.
+- A node that costs nothing and is worth nothing is never dropped if its parent is kept, though it may be summarized.
 - A result doesn't depend on the plan's `max_budget`, and is the same from one step until the next.
 - If a tree has several faults, the error is for the first that's met, going through the nodes in order. If that node has several, it may be any of them.

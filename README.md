@@ -39,7 +39,7 @@ A tree is a list of nodes. Your own data stays with you, and results refer to it
 
 | Call | What it gives |
 |-|-|
-| `Plan(nodes, max_budget)` | The answers for every budget up to `max_budget`, or for all budgets if that's left out. It fails with a `TreeError` for a bad parent, a negative cost, or positive values that add up to more than an Int holds. |
+| `Plan(nodes, max_budget)` | The answers for every budget up to `max_budget`, or for all budgets if that's left out. It fails with a `TreeError` for a bad parent, a negative cost, or positive values that add up to more than an Int holds, taking the greater of each node's own and its summary's. |
 | `plan.trim(budget)` | The best trimmed tree: its `cost`, its `value`, its `parts` in the order of an outline, and `choices`, which says whether each node was `:kept`, `:summarized` or `:dropped`. It fails with `BeyondPlan` above `max_budget`. |
 | `plan.steps()` | Budget 0, and then each budget up to `max_budget` at which the best value rises, with that value. |
 | `plan.next_step(budget)` | The first of those steps above a budget, or none. |

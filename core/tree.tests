@@ -23,6 +23,10 @@ test "the values have to fit in an Int together" {
   summarized = Node { ..root, summary: Summary { cost: 0, value: largest } }
   expect check([root, summarized]) fails :values_too_large
 
+  // A node counts once, but its summary counts along with its children.
+  check([summarized])
+  expect check([summarized, Node { ..root, parent: 0 }]) fails :values_too_large
+
   // A negative value makes no room, since its node may be dropped.
   expect check([Node { cost: 1, value: -9 }, root, summarized]) fails :values_too_large
 }

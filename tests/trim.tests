@@ -40,6 +40,13 @@ test "a worthless node is kept only if it's free" {
   expect plan.trim(9).choices == [:kept, :dropped]
 }
 
+test "a free, worthless node is summarized if that's worth more" {
+  heading = Node { parent: 0, cost: 0, value: 0, summary: Summary { cost: 1, value: 1 } }
+  plan = Plan([Node { cost: 1, value: 1 }, heading])
+  expect plan.trim(1).choices == [:kept, :kept]
+  expect plan.trim(2).choices == [:kept, :summarized]
+}
+
 test "of two equal nodes, the first is kept" {
   twin = Node { cost: 2, value: 2, summary: Summary { cost: 2, value: 2 } }
   expect Plan([twin, twin]).trim(3).choices == [:kept, :dropped]
