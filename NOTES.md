@@ -1,6 +1,8 @@
 # Notes
 
 ## Open questions about the spec
+- Should `Plan` refuse a tree that's too costly to plan exactly? It doesn't, so the caller can run out of memory. With costs and values of up to a billion and no `max_budget`, 24 nodes take 700 MB, and each further one can double that. It could instead require `max_budget`, or take a limit on steps and fail above it.
+- Must `trim` stay fast at any price in memory? It does, as a plan stores every node's choices. If they flip at every step and costs are multiples of 32 or more, 10,000 nodes with 10,000 steps take 900 MB. Working them out again would save most of that, but make each `trim` about as slow as planning.
 - Does a summary replace its own node, or only what's below it? "Entire branches" is read as the node and all of its descendants.
 - Should a summary that isn't cheaper than its branch be refused? It's accepted, since it does no harm: it's only used where it gives the best result.
 - May a value be negative? It may, as for a prerequisite with a drawback. A cost or a budget may not.

@@ -69,6 +69,8 @@ Planning combines tables of the best value per budget, from the leaves upward. I
 
 A table only has the budgets at which the value rises, so at most `max_budget + 1` of them. Give the smallest `max_budget` that you need: with large, irregular costs and values and no limit, a table can double with each node.
 
+Planning has no limit of its own on time or memory, and 24 such nodes take 700 MB. If the tree or the budget comes from outside, cap `max_budget`, or plan inside `tasks.isolated` with limits. In Python, `with stet_subtree.limits(memory=64 << 20):` makes such a call raise `TooLarge`.
+
 Memory also grows with how often a node's best choice changes with the budget. A plan keeps 9 bytes for each change, or about 2 bits for each budget if that's less. A tree built so that every choice flips at every step takes 32 MB at the second size above. With its costs and `max_budget` 1,000 times as large it takes 900 MB, so count costs in the coarsest unit that you can.
 
 ## What's proved

@@ -1,7 +1,9 @@
 import random
 import unittest
 
-from stet_subtree import BeyondPlan, Choice, InvalidArgument, Node, Plan, Step, Summary, TreeError
+from stet_subtree import (
+    BeyondPlan, Choice, InvalidArgument, Node, Plan, Step, Summary, TooLarge, TreeError, limits,
+)
 
 
 def textbook_table(nodes, index, max_budget):
@@ -55,6 +57,12 @@ class SubtreeTest(unittest.TestCase):
         self.assertRaises(TreeError.negative_cost, Plan, [Node(cost=-1, value=1)])
         self.assertRaises(BeyondPlan, Plan([], 3).trim, 4)
         self.assertRaises(InvalidArgument, Plan([]).trim, -1)
+
+    def test_tables_that_double_are_stopped_by_a_limit_or_a_budget(self):
+        nodes = [Node(cost=2**bit, value=2**bit) for bit in range(24)]
+        with limits(memory=64 << 20):
+            self.assertRaises(TooLarge, Plan, nodes)
+            self.assertEqual(Plan(nodes, 100_000).trim(100_000).value, 100_000)
 
     def test_trees_too_large_for_the_model_match_the_textbook_method(self):
         for seed in range(10):
