@@ -114,7 +114,6 @@ inline fn Best.consider(edit self, choice: Choice, edit offer: Offer, budget: In
   }
 
   if offer.reached == 0 { return }
-  proof value_is_level(offer.rest, offer.reached - 1)
   value = offer.value + offer.rest[offer.reached - 1].value
   if value >= @value { (@choice, @value) = (choice, value) }
 }
@@ -135,6 +134,5 @@ pub fn choice_at(decisions: [Decision], budget: Int) -> Choice {
   claim result == choice_for(decisions, budget)
 
   at = decisions.partition_point(decision => decision.budget <= budget) - 1
-  proof choice_is_level(decisions, at)
   decisions[at].choice
 }

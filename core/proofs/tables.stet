@@ -76,33 +76,6 @@ spec fn Offer.is_ready_for(self, budget: Int) -> Bool {
     and (@reached == @rest.size or @cost + @rest[@reached].budget >= budget)
 }
 
-// A step's value holds until the next step.
-proof fn value_is_level(steps: [Step], at: Int) {
-  require is_table(steps)
-  claim every budget: Int {
-    if 0 <= at < steps.size
-        and steps[at].budget <= budget
-        and (at + 1 == steps.size or budget < steps[at + 1].budget) {
-      value_for(steps, budget) == steps[at].value
-    }
-  }
-
-  if 0 <= at < steps.size - 1 { value_is_level(steps[..steps.size - 1], at) }
-}
-
-proof fn choice_is_level(decisions: [Decision], at: Int) {
-  require are_in_order(decisions)
-  claim every budget: Int {
-    if 0 <= at < decisions.size
-        and decisions[at].budget <= budget
-        and (at + 1 == decisions.size or budget < decisions[at + 1].budget) {
-      choice_for(decisions, budget) == decisions[at].choice
-    }
-  }
-
-  if 0 <= at < decisions.size - 1 { choice_is_level(decisions[..decisions.size - 1], at) }
-}
-
 proof fn value_never_falls(steps: [Step], smaller: Int, larger: Int) {
   require is_table(steps), smaller <= larger
   claim 0 <= value_for(steps, smaller) <= value_for(steps, larger) <= steps[steps.size - 1].value
