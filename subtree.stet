@@ -14,6 +14,7 @@ import ./core/trimming
 
 pub type Node = tree.Node
 pub type Summary = tree.Summary
+pub type Mark = tree.Mark
 pub type TreeError = tree.TreeError
 pub type Step = tables.Step
 pub type Choice = tree.Choice

@@ -3,9 +3,20 @@
 // A stand-in for a whole branch: a node and everything below it.
 pub data Summary { cost: Int, value: Int }
 
+// What a result has to do with a node. It asks nothing of the node's children.
+// A node is shown if it's kept or its own summary appears. It's covered if it's shown, or if the
+// summary of one of its ancestors appears.
+pub type Mark = must_be_kept | must_be_shown | must_be_covered
+
 // A tree is a list of nodes. `parent` is the index of an earlier node, or none for a root.
 // `cost` and `value` are the node's own, and don't include its children's.
-pub data Node { cost: Int, value: Int, parent: Int? = none, summary: Summary? = none }
+pub data Node {
+  cost: Int,
+  value: Int,
+  parent: Int? = none,
+  summary: Summary? = none,
+  mark: Mark? = none,
+}
 
 // What becomes of a node. The nodes below a summarized one are dropped.
 pub type Choice = kept | summarized | dropped
