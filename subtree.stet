@@ -3,6 +3,7 @@
 
 pub module
 
+import ./core/marks
 import ./core/optimality { nothing_is_better, ties_go_to_the_fuller }
 import ./core/outline { Outline }
 import ./core/rules { is_allowed, summaries_stand_alone, total_cost, total_value, wins_tie }
@@ -60,7 +61,13 @@ export fn Plan.new(nodes: [Node], max_budget: Budget = Int.max_value()) -> Plan 
   claim terminates
 
   tree.check(nodes)
+  minimums = marks.find_minimums(nodes)
+  marks.check_values(nodes, minimums)
+
   outline = Outline.largest_last(nodes)
+  least_budget = marks.find_least_budget(nodes, outline, minimums) else fail :least_budget_too_large
+  if max_budget < least_budget { fail :max_budget_too_small(max_budget, least_budget) }
+
   solution = search.solve(nodes, outline, max_budget)
   Plan {
     nodes,

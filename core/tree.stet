@@ -50,8 +50,15 @@ pub fn Node.cost_if(self, choice: Choice) -> Int {
   }
 }
 
-// Why a tree was refused. A case's number is the index of the node at fault.
-pub type TreeError = bad_parent(Int) | negative_cost(Int) | values_too_large
+// Why a tree was refused. A number with no name is the index of the node at fault.
+pub type TreeError =
+  | bad_parent(Int)
+  | negative_cost(Int)
+  | values_too_large
+  // Only a tree with marks gets these.
+  | values_too_negative
+  | least_budget_too_large
+  | max_budget_too_small(max_budget: Int, least_budget: Int)
 
 pub TreeError is Shown {
   fn text(self) -> Text {
@@ -59,6 +66,11 @@ pub TreeError is Shown {
       :bad_parent(index) => "the parent of node {index} isn't an earlier node"
       :negative_cost(index) => "node {index} or its summary has a negative cost"
       :values_too_large => "the values add up to more than {Int.max_value()}"
+      :values_too_negative =>
+        "the negative values of the marked nodes and their ancestors add up to less than "
+          + "{Int.min_value()}"
+      :least_budget_too_large => "the marks need a budget of more than {Int.max_value()}"
+      :max_budget_too_small(max_budget, least_budget) => "a max_budget of {max_budget} is below the least budget that meets the marks, {least_budget}"
     }
   }
 }
@@ -85,6 +97,8 @@ pub spec fn TreeError.is_true_of(self, nodes: [Node]) -> Bool {
     :bad_parent(index) => nodes.get(index)?.parent is some(parent) and not 0 <= parent < index
     :negative_cost(index) => nodes.get(index) is some(node) and not node.has_valid_costs()
     :values_too_large => not values_fit(nodes)
+    // These aren't about a malformed tree. `Plan.new` claims what each of them means.
+    :values_too_negative | :least_budget_too_large | :max_budget_too_small(_, _) => false
   }
 }
 
@@ -110,6 +124,9 @@ pub fn check(nodes: [Node]) fails TreeError {
     total = total.checked_add(node.greatest_value()) else fail :values_too_large
   }
 }
+
+// The least that this node can add to a result, whether it's kept, summarized or dropped.
+pub fn Node.least_value(self) -> Int { min(min(@value, @summary?.value else 0), 0) }
 
 // The most that this node can add to a result, whether it's kept, summarized or dropped.
 fn Node.greatest_value(self) -> Int { max(max(@value, @summary?.value else 0), 0) }
