@@ -50,6 +50,15 @@ pub BeyondPlan is Shown {
   }
 }
 
+// No way of trimming the tree within this budget meets every mark.
+pub data BudgetTooSmall { budget: Int, least_budget: Int }
+
+pub BudgetTooSmall is Shown {
+  fn text(self) -> Text {
+    "a budget of {@budget} is below the least budget that meets the marks, {@least_budget}"
+  }
+}
+
 // Its time grows with the number of nodes times the number of steps, so give a large tree the
 // largest budget that you'll ask about.
 export fn Plan.new(nodes: [Node], max_budget: Budget = Int.max_value()) -> Plan fails TreeError {
@@ -68,7 +77,7 @@ export fn Plan.new(nodes: [Node], max_budget: Budget = Int.max_value()) -> Plan 
   least_budget = marks.find_least_budget(nodes, outline, minimums) else fail :least_budget_too_large
   if max_budget < least_budget { fail :max_budget_too_small(max_budget, least_budget) }
 
-  solution = search.solve(nodes, outline, max_budget)
+  solution = search.solve(nodes, outline, minimums, max_budget)
   Plan {
     nodes,
     max_budget,
@@ -79,9 +88,9 @@ export fn Plan.new(nodes: [Node], max_budget: Budget = Int.max_value()) -> Plan 
   }
 }
 
-// The most valuable trimmed tree within a budget, and the cheapest one if several are worth as
-// much.
-export fn Plan.trim(self, budget: Budget) -> Trimmed fails BeyondPlan {
+// The most valuable trimmed tree that meets every mark within a budget, and the cheapest one if
+// several are worth as much.
+export fn Plan.trim(self, budget: Budget) -> Trimmed fails BeyondPlan | BudgetTooSmall {
   // Every budget that the plan covers gets an answer.
   claim fails == (budget > @max_budget)
   claim if fails BeyondPlan(error) { error == BeyondPlan { budget, max_budget: @max_budget } }
@@ -139,6 +148,9 @@ export fn Plan.trim(self, budget: Budget) -> Trimmed fails BeyondPlan {
   }
 
   if budget > @max_budget { fail BeyondPlan { budget, max_budget: @max_budget } }
+  if budget < @least_budget() {
+    fail BudgetTooSmall { budget, least_budget: @least_budget() }
+  }
 
   // Anything above the last step that's covered would be spent for no gain.
   step = tables.step_at(@steps, budget)
@@ -170,7 +182,10 @@ export fn Plan.trim(self, budget: Budget) -> Trimmed fails BeyondPlan {
   Trimmed { cost: step.budget, value: step.value, choices, parts }
 }
 
-// Budget 0, and then each budget at which a greater value becomes possible, in rising order.
+// The smallest cost of any trimmed tree that meets every mark. It's 0 if there are no marks.
+export fn Plan.least_budget(self) -> Budget { @steps[0].budget }
+
+// The least budget, and then each one at which a greater value becomes possible, in rising order.
 export fn Plan.steps(self) -> [Step] {
   claim tables.is_table(result)
   claim never panics
@@ -180,6 +195,7 @@ export fn Plan.steps(self) -> [Step] {
 }
 
 // The smallest budget that buys more than this one does, if there's one up to `max_budget`.
+// From below the least budget, that's the first step.
 export fn Plan.next_step(self, budget: Budget) -> Step? {
   claim result == @steps.first_where(step => step.budget > budget)
   claim never panics

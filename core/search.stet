@@ -19,7 +19,7 @@ pub data Solution {
   decisions: List<Decisions>,
 }
 
-pub fn solve(nodes: [Node], outline: Outline, max_budget: Int) -> Solution {
+pub fn solve(nodes: [Node], outline: Outline, minimums: [Choice], max_budget: Int) -> Solution {
   proved require outline.has_largest_last(nodes), tree.values_fit(nodes), max_budget >= 0
   claim is_table_for(nodes, outline, 0, result.steps, max_budget)
   claim are_best(nodes, outline, result.decisions, max_budget)
@@ -55,7 +55,7 @@ pub fn solve(nodes: [Node], outline: Outline, max_budget: Int) -> Solution {
     end = outline.spans[index].end
     proof ceiling_has_room(nodes, outline, line, line + 1)
     proof ceiling_has_room(nodes, outline, line, end)
-    combined = combine(node, steps_from[line + 1], steps_from[end], max_budget)
+    combined = combine(node, minimums[index], steps_from[line + 1], steps_from[end], max_budget)
     prove is_table_for(nodes, outline, line, combined.steps, max_budget)
     steps_from[line] = take combined.steps
     decisions[line] = Decisions.of(combined.decisions)

@@ -1,7 +1,8 @@
 // Tables of the best value for each budget, and how one node combines them.
 //
-// A table is a list of steps that starts at budget 0. It only has the budgets at which the value
-// rises, so its size doesn't depend on the unit of cost.
+// A table is a list of steps. It starts at the least budget that meets the marks, and is empty if
+// that's too large. After that it only has the budgets at which the value rises, so its size
+// doesn't depend on the unit of cost.
 
 part proofs/tables
 
@@ -16,8 +17,15 @@ pub data Decision { budget: Int, choice: Choice }
 pub data Combined { steps: List<Step>, decisions: List<Decision> }
 
 // Makes the table for the part of an outline that begins with `node`. `next` is the table for what
-// follows the node itself, and `after` is the one for what follows its whole branch.
-pub fn combine(node: Node, next: [Step], after: [Step], max_budget: Int) -> Combined {
+// follows the node itself, and `after` is the one for what follows its whole branch. No choice
+// that's less than `minimum` is made.
+pub fn combine(
+  node: Node,
+  minimum: Choice,
+  next: [Step],
+  after: [Step],
+  max_budget: Int,
+) -> Combined {
   proved require node.has_valid_costs(), is_table(next), is_table(after), max_budget >= 0
   proved require max(top_value(next), top_value(after)) + node.most_worth() <= Int.max_value()
   claim is_table(result.steps)
@@ -30,23 +38,20 @@ pub fn combine(node: Node, next: [Step], after: [Step], max_budget: Int) -> Comb
   }
 
   var keep = Offer { cost: node.cost, value: node.value, rest: next }
-  var summarize = node.summary.map(s => Offer { cost: s.cost, value: s.value, rest: after })
-  var drop = Offer { cost: 0, value: 0, rest: after }
+  var summarize = Offer {}, drop = Offer {}
+  if minimum != :kept and node.summary is some(summary) {
+    summarize = Offer { cost: summary.cost, value: summary.value, rest: after }
+  }
+
+  if minimum == :dropped { drop = Offer { cost: 0, value: 0, rest: after } }
 
   // Each pass jumps to the next budget at which one of the offers changes.
   var steps = List<Step>(), decisions = List<Decision>(), budget = 0
   loop {
     invariant 0 <= budget <= max_budget
     invariant keep.is_for(node, :kept, next) and keep.is_ready_for(budget)
+    invariant summarize.is_for(node, :summarized, after) and summarize.is_ready_for(budget)
     invariant drop.is_for(node, :dropped, after) and drop.is_ready_for(budget)
-    invariant if summarize is some(offer) {
-      node.summary is not none
-        and offer.is_for(node, :summarized, after)
-        and offer.is_ready_for(budget)
-    } else {
-      node.summary is none
-    }
-
     invariant if budget == 0 { steps.is_empty() } else { is_table(steps) }
     invariant every step in steps { step.budget < budget }
     invariant if budget == 0 { decisions.is_empty() } else { are_in_order(decisions) }
@@ -57,14 +62,16 @@ pub fn combine(node: Node, next: [Step], after: [Step], max_budget: Int) -> Comb
 
     decreases max_budget - budget
 
-    // Dropping is always possible, and is worth at least 0. A later offer wins a tie.
-    var best = Best { choice: :dropped, value: 0, until: max_budget }
+    // A later offer wins a tie.
+    var best = Best { choice: none, value: Int.min_value(), until: max_budget }
     best.consider(:dropped, edit drop, budget)
-    if edit summarize is some(offer) { best.consider(:summarized, edit offer, budget) }
+    best.consider(:summarized, edit summarize, budget)
     best.consider(:kept, edit keep, budget)
 
     prove budget <= best.until <= max_budget and best.value >= 0
-    prove every b in budget..=best.until { is_best(node, next, after, b, best.choice, best.value) }
+    prove every b in budget..=best.until {
+      is_best(node, next, after, b, best.choice else :dropped, best.value)
+    }
 
     // The value can't fall, since the last choice can still be afforded.
     prove if steps.last() is some(last) { last.value <= best.value } by {
@@ -73,10 +80,13 @@ pub fn combine(node: Node, next: [Step], after: [Step], max_budget: Int) -> Comb
       value_never_falls(if earlier == :kept { next } else { after }, left - 1, left)
     }
 
-    if steps.last()?.value != best.value { steps.push(Step { budget, value: best.value }) }
-    if decisions.last()?.choice != best.choice {
-      decisions.push(Decision { budget, choice: best.choice })
+    if best.choice is not none and steps.last()?.value != best.value {
+      steps.push(Step { budget, value: best.value })
     }
+
+    // Decisions start at budget 0, though one that's below the first step is never followed.
+    choice = best.choice else :dropped
+    if decisions.last()?.choice != choice { decisions.push(Decision { budget, choice }) }
 
     if best.until == max_budget { return Combined { steps, decisions } }
     budget = best.until + 1
@@ -84,11 +94,13 @@ pub fn combine(node: Node, next: [Step], after: [Step], max_budget: Int) -> Comb
 }
 
 // One way to treat a node: pay `cost` for `value`, and spend what's left by the table `rest`.
-// `reached` counts the steps of that table which the budget covers so far.
-data Offer { cost: Int, value: Int, rest: [Step], reached: Int = 0 }
+// `reached` counts the steps of that table which the budget covers so far. An offer with an empty
+// table is never taken.
+data Offer { cost: Int = 0, value: Int = 0, rest: [Step] = [], reached: Int = 0 }
 
-// The best offer at some budget. No offer changes between that budget and `until`, inclusive.
-data Best { choice: Choice, value: Int, until: Int }
+// The best offer at some budget, if it covers any. No offer changes between that budget and
+// `until`, inclusive.
+data Best { choice: Choice?, value: Int, until: Int }
 
 // Moves an offer on to `budget`, and takes it if it's at least as good as the best so far.
 inline fn Best.consider(edit self, choice: Choice, edit offer: Offer, budget: Int) {
@@ -114,7 +126,9 @@ inline fn Best.consider(edit self, choice: Choice, edit offer: Offer, budget: In
   }
 
   if offer.reached == 0 { return }
-  value = offer.value + offer.rest[offer.reached - 1].value
+
+  // A sum that's too negative for an Int can't be the best, as `marks.check_values` has made sure.
+  value = offer.value.checked_add(offer.rest[offer.reached - 1].value) else return
   if value >= @value { (@choice, @value) = (choice, value) }
 }
 
