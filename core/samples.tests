@@ -1,6 +1,6 @@
 // Makes valid trees of any shape from generated values.
 
-import ./tree { Node, Summary }
+import ./tree { Mark, Node, Summary }
 
 // The ranges are small so that ties, free nodes and worthless nodes are common.
 pub type Cost = Int where 0 <= it <= 6
@@ -19,6 +19,16 @@ pub fn tree_of(sketches: [Sketch]) -> List<Node> {
       summary: sketch.summary.map(((cost, value)) => Summary { cost, value }),
     }
   })
+}
+
+// Each mark comes with a number that picks its node.
+pub type Marking = (u8, Mark)
+
+pub fn marked_tree_of(sketches: [Sketch], markings: [Marking]) -> List<Node> {
+  var nodes = tree_of(sketches)
+  if nodes.is_empty() { return nodes }
+  for (pick, mark) in markings { nodes[Int(pick) % nodes.size].mark = mark }
+  nodes
 }
 
 // A node's parent, its parent's parent, and so on.

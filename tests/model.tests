@@ -6,6 +6,7 @@ import ../core/samples { ancestors }
 
 pub data Way { choices: List<Choice>, cost: Int, value: Int }
 
+// Each way to trim the tree that meets every mark.
 pub fn all_ways(nodes: [Node]) -> List<Way> {
   var ways: List<Way> = [Way { choices: [], cost: 0, value: 0 }]
   for index, node in nodes {
@@ -25,26 +26,42 @@ pub fn all_ways(nodes: [Node]) -> List<Way> {
     ways = longer
   }
 
+  for index in 0..nodes.size { ways.retain(way => meets_mark(nodes, way.choices, index)) }
   ways
+}
+
+pub fn meets_mark(nodes: [Node], choices: [Choice], index: Int) -> Bool {
+  mark = nodes[index].mark else return true
+  stand_ins: List<Int> = match mark {
+    :must_be_kept => []
+    :must_be_shown => [index]
+    :must_be_covered => [index] + ancestors(nodes, index)
+  }
+
+  choices[index] == :kept or stand_ins.any(other => choices[other] == :summarized)
+}
+
+pub fn least_budget(ways: [Way]) -> Int {
+  ways.map(way => way.cost).min() else panic("keeping everything meets every mark")
 }
 
 fn Way.then(self, choice: Choice, cost: Int, value: Int) -> Way {
   Way { choices: @choices + [choice], cost: @cost + cost, value: @value + value }
 }
 
-pub fn best_value(ways: [Way], budget: Int) -> Int {
-  var best = 0
-  for way in ways {
-    if way.cost <= budget { best = max(best, way.value) }
-  }
-
-  best
+fn best_value(ways: [Way], budget: Int) -> Int? {
+  ways.filter_map(way => if way.cost <= budget { way.value } else { none }).max()
 }
 
 pub fn steps(ways: [Way], max_budget: Int) -> List<Step> {
-  List
-    .filled_by(max_budget + 1, budget => Step { budget, value: best_value(ways, budget) })
-    .filter(step => step.budget == 0 or step.value > best_value(ways, step.budget - 1))
+  var found = List<Step>()
+  for budget in 0..=max_budget {
+    if best_value(ways, budget) is some(value) and value != best_value(ways, budget - 1) {
+      found.push(Step { budget, value })
+    }
+  }
+
+  found
 }
 
 // The nodes below `parent`, with each one followed by its descendants.
@@ -79,7 +96,7 @@ pub fn best_way(nodes: [Node], budget: Int) -> Way {
   order = tie_order(nodes)
   affordable = all_ways(nodes).filter(way => way.cost <= budget)
   affordable.min_by(way => (-way.value, way.cost, order.map(index => rank(way.choices[index]))))
-    else panic("dropping everything is free")
+    else panic("the budget is below the least")
 }
 
 table rank(choice: Choice) -> Int {
