@@ -1,11 +1,12 @@
 // Runs trees that are too large for the ordinary tests, and whose answers are known by arithmetic.
 
-import subtree { Node, Plan, Summary }
+import subtree { Mark, Node, Plan, Summary }
 
 data WrongAnswer { tree: Text, cost: Int, value: Int, parts: Int }
+data NotRefused { tree: Text }
 
-fn check(name: Str, nodes: [Node], budget: Int, cost: Int, value: Int, parts: Int) {
-  trimmed = Plan(nodes, budget).trim(budget)
+fn check(name: Str, nodes: [Node], budget: Int, cost: Int, value: Int, parts: Int, spare: Int = 0) {
+  trimmed = Plan(nodes, budget + spare).trim(budget)
   if (trimmed.cost, trimmed.value, trimmed.parts.size) != (cost, value, parts) {
     fail WrongAnswer {
       tree: name,
@@ -14,6 +15,20 @@ fn check(name: Str, nodes: [Node], budget: Int, cost: Int, value: Int, parts: In
       parts: trimmed.parts.size,
     }
   }
+}
+
+fn check_refused(name: Str, nodes: [Node], budget: Int, least_budget: Int) {
+  _ = Plan(nodes, budget) catch error {
+    if error == :max_budget_too_small(budget, least_budget) { return }
+    fail error
+  }
+
+  fail NotRefused { tree: name }
+}
+
+fn with_last_marked(take nodes: List<Node>, mark: Mark) -> List<Node> {
+  nodes[nodes.size - 1].mark = mark
+  nodes
 }
 
 fn main() {
@@ -29,6 +44,25 @@ fn main() {
 
   free_chain = chain.map(node => Node { ..node, cost: 0 })
   check("free chain", free_chain, budget: 0, cost: 0, value: 3_000_000, parts: 1_000_000)
+
+  covered = with_last_marked(chain, :must_be_covered)
+  check("covered chain", covered, budget: 100, cost: 99, value: 148, parts: 50, spare: 1)
+  check_refused("covered chain", covered, budget: 0, least_budget: 1)
+
+  shown = with_last_marked(chain, :must_be_shown)
+  check_refused("shown chain", shown, budget: 101, least_budget: 1_999_999)
+  check(
+    "shown chain",
+    shown,
+    budget: 1_999_999,
+    cost: 1_999_999,
+    value: 2_999_998,
+    parts: 1_000_000,
+  )
+
+  // Walking up from each of these marks would take quadratic time.
+  kept = chain.map(node => Node { ..node, mark: :must_be_kept })
+  check("kept chain", kept, budget: 2_000_000, cost: 2_000_000, value: 3_000_000, parts: 1_000_000)
 
   // The nodes worth 5,000 to 9,999 are kept. The size of the unit of cost doesn't matter.
   unit = 1_000_000_000_000

@@ -23,9 +23,25 @@ fn flipping_tree() -> List<Node> {
   List.filled_by(size - large.size, index => Node { cost: 1, value: size - index }) + large
 }
 
+// The marks are spread to every depth, and each can be met within the budget.
+fn marked_tree(shape: Shape) -> List<Node> {
+  var nodes = random_tree(shape, size)
+  for index in 99..size by 100 { nodes[index].mark = :must_be_covered }
+  nodes[10].mark = :must_be_kept
+  nodes[20].mark = :must_be_shown
+  nodes
+}
+
 fn main() {
   for shape in Shape.all { plan_within_limits(shape.name, random_tree(shape, size)) }
-  plan_within_limits("flipping", flipping_tree())
+  for shape in Shape.all {
+    plan_within_limits("marked {shape.name}", marked_tree(shape))
+  }
+
+  var flipping = flipping_tree()
+  plan_within_limits("flipping", flipping)
+  flipping.push(Node { cost: 100, value: -1, mark: :must_be_kept })
+  plan_within_limits("marked flipping", flipping)
 
   // These costs are too far apart for packing to hide a list of choices that's longer than it
   // needs to be.
