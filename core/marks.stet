@@ -3,15 +3,28 @@
 // A node's minimum is the least that may become of it if all of its ancestors are kept. Keeping is
 // more than summarizing, which is more than dropping.
 
+part proofs/marks
+
 import ./outline { Outline }
+import ./rules {
+  fullness, is_allowed, is_below, is_covered, is_needed, meets_mark, meets_marks, needed_loss,
+}
 import ./tree { Choice, Node, TreeError, is_tree }
 
 pub fn find_minimums(nodes: [Node]) -> List<Choice> {
   proved require is_tree(nodes)
+  claim are_minimums(nodes, result)
 
   // Children come after their parent, so each node has heard from all of its own when it's reached.
   var minimums = List.filled(nodes.size, Choice.dropped)
   for index, node in reverse nodes {
+    invariant minimums.size == nodes.size
+    invariant every other in 0..nodes.size {
+      fullness(minimums[other]) <= fullness(minimum_of(nodes, other))
+    }
+
+    invariant every done in index..nodes.size { is_passed_up(nodes, minimums, done) }
+
     if node.mark is some(mark) {
       raise(edit minimums[index], must_keep: mark == :must_be_kept)
     }
@@ -20,7 +33,12 @@ pub fn find_minimums(nodes: [Node]) -> List<Choice> {
       // The parent's summary would cover this branch, but would show none of it.
       must_appear = minimums[index] == :kept or node.mark == :must_be_shown
       raise(edit minimums[parent], must_keep: must_appear)
+      proof parent_needs_as_much(nodes, index, parent)
     }
+  }
+
+  prove every index in 0..nodes.size { minimums[index] == minimum_of(nodes, index) } by {
+    passing_up_is_enough(nodes, minimums, index)
   }
 
   minimums
@@ -33,8 +51,15 @@ fn raise(edit minimum: Choice, must_keep: Bool) {
 
 // A result may have to take on the negative value of each node that can't be dropped.
 pub fn check_values(nodes: [Node], minimums: [Choice]) fails TreeError {
+  proved require are_minimums(nodes, minimums)
+  claim succeeds == rules.negative_values_fit(nodes)
+  claim if fails TreeError(error) { error == :values_too_negative }
+
   var total = 0
   for index, node in nodes {
+    invariant total == range_list(0, index).sum(done => needed_loss(nodes, done))
+
+    proof loss_follows_minimum(nodes, index)
     if minimums[index] == :dropped { continue }
     total = total.checked_add(node.least_value()) else fail :values_too_negative
   }
@@ -42,10 +67,22 @@ pub fn check_values(nodes: [Node], minimums: [Choice]) fails TreeError {
 
 // The smallest cost of meeting every mark, or none if that doesn't fit in an Int.
 pub fn find_least_budget(nodes: [Node], outline: Outline, minimums: [Choice]) -> Int? {
+  proved require outline.fits(nodes), are_minimums(nodes, minimums)
+  claim if result is some(found) {
+    found == least_from(nodes, outline, 0)
+  } else {
+    least_from(nodes, outline, 0) > Int.max_value()
+  }
+
   // For each line, the same for all that follows it. One of these may be too large for an Int when
   // the answer isn't, since a summary can stand in for a dear branch.
   var least = List.filled(nodes.size + 1, i128(0))
   for line, index in reverse outline.order {
+    invariant every done in line..=nodes.size {
+      least[done] == least_from(nodes, outline, done)
+        and least[done] <= (nodes.size - done) * Int.max_value()
+    }
+
     node = nodes[index]
     after = least[outline.spans[index].end]
     var cheapest = node.cost + least[line + 1]

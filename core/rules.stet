@@ -51,6 +51,58 @@ pub spec fn is_below(nodes: [Node], index: Int, ancestor: Int) -> Bool {
   parent == ancestor or is_below(nodes, parent, ancestor)
 }
 
+// An allowed way to trim the tree, which also does what each node's mark asks.
+pub spec fn meets_marks(nodes: [Node], choices: [Choice]) -> Bool {
+  is_tree(nodes)
+    and is_allowed(nodes, choices)
+    and every index in 0..nodes.size { meets_mark(nodes, choices, index) }
+}
+
+pub spec fn meets_mark(nodes: [Node], choices: [Choice], index: Int) -> Bool {
+  require is_tree(nodes), choices.size == nodes.size, 0 <= index < nodes.size
+
+  mark = nodes[index].mark else return true
+  match mark {
+    :must_be_kept => choices[index] == :kept
+    :must_be_shown => choices[index] != :dropped
+    :must_be_covered => is_covered(nodes, choices, index)
+  }
+}
+
+pub spec fn is_covered(nodes: [Node], choices: [Choice], index: Int) -> Bool {
+  require is_tree(nodes), choices.size == nodes.size, 0 <= index < nodes.size
+
+  choices[index] != :dropped or any ancestor in 0..nodes.size {
+    choices[ancestor] == :summarized and is_below(nodes, index, ancestor)
+  }
+}
+
+// It's a marked node, or an ancestor of one.
+pub spec fn is_needed(nodes: [Node], index: Int) -> Bool {
+  require is_tree(nodes)
+
+  any marked in 0..nodes.size {
+    nodes[marked].mark is not none and (marked == index or is_below(nodes, marked, index))
+  }
+}
+
+pub spec fn negative_values_fit(nodes: [Node]) -> Bool {
+  require is_tree(nodes)
+
+  range_list(0, nodes.size).sum(index => needed_loss(nodes, index)) >= Int.min_value()
+}
+
+// The negative value that the marks could force on a result through this node.
+pub spec fn needed_loss(nodes: [Node], index: Int) -> Int {
+  opaque
+
+  require is_tree(nodes), 0 <= index < nodes.size
+  claim result <= 0
+
+  if not is_needed(nodes, index) { return 0 }
+  min(0, min(nodes[index].worth(:kept), nodes[index].worth(:summarized)))
+}
+
 // How many ancestors a node has.
 pub spec fn depth_of(nodes: [Node], index: Int) -> Int {
   require is_tree(nodes), 0 <= index < nodes.size
