@@ -1,14 +1,16 @@
 // Laws that compare several calls. This file is only here for its proofs.
 
-import ./subtree { Budget, Node, Plan }
+import ./core/rules
+import ./core/tree
+import ./subtree { Budget, Choice, Node, Plan }
 
 pub proof fn a_larger_budget_never_gives_less(plan: Plan, smaller: Budget, larger: Budget) {
-  require smaller <= larger <= plan.max_budget
+  require plan.least_budget() <= smaller <= larger <= plan.max_budget
   claim plan.trim(smaller).value <= plan.trim(larger).value
 }
 
 pub proof fn steps_are_just_where_the_value_rises(plan: Plan, budget: Budget) {
-  require 0 < budget <= plan.max_budget
+  require plan.least_budget() < budget <= plan.max_budget
   claim (plan.trim(budget).value > plan.trim(budget - 1).value)
     == plan.steps().any(step => step.budget == budget)
 }
@@ -21,7 +23,8 @@ pub proof fn each_step_can_be_had(plan: Plan, at: Int) {
 }
 
 pub proof fn nothing_changes_between_steps(plan: Plan, budget: Budget) {
-  require 0 < budget <= plan.max_budget, not plan.steps().any(step => step.budget == budget)
+  require plan.least_budget() < budget <= plan.max_budget,
+    not plan.steps().any(step => step.budget == budget)
   claim plan.trim(budget) == plan.trim(budget - 1)
 }
 
@@ -33,25 +36,42 @@ pub proof fn max_budget_changes_no_result(
 ) {
   require budget <= smaller <= larger
   claim if Plan.new(nodes, smaller) returns a and Plan.new(nodes, larger) returns b {
-    a.trim(budget) == b.trim(budget)
+    a.least_budget() == b.least_budget()
+      and if budget >= a.least_budget() { a.trim(budget) == b.trim(budget) }
   }
 
-  prove if Plan.new(nodes, smaller) returns a and Plan.new(nodes, larger) returns b {
+  prove if Plan.new(nodes, smaller) returns a
+      and Plan.new(nodes, larger) returns b
+      and budget >= a.least_budget() {
     a.trim(budget).cost == b.trim(budget).cost
   }
 
-  prove if Plan.new(nodes, smaller) returns a and Plan.new(nodes, larger) returns b {
+  prove if Plan.new(nodes, smaller) returns a
+      and Plan.new(nodes, larger) returns b
+      and budget >= a.least_budget() {
     every index in 0..nodes.size {
       a.trim(budget).choices[index] == b.trim(budget).choices[index]
     }
   }
 }
 
-pub proof fn the_steps_run_from_0_to_max_budget(plan: Plan) {
-  claim plan.steps()[0].budget == 0
+pub proof fn the_steps_run_from_least_to_max_budget(plan: Plan) {
+  claim plan.steps()[0].budget == plan.least_budget()
   claim every step in plan.steps() { step.budget <= plan.max_budget }
 }
 
 pub proof fn next_step_is_the_first_above(plan: Plan, budget: Budget) {
   claim plan.next_step(budget) == plan.steps().first_where(step => step.budget > budget)
+}
+
+pub proof fn only_marks_need_a_budget(nodes: List<Node>, max_budget: Budget) {
+  require tree.is_tree(nodes), tree.values_fit(nodes), every node in nodes { node.mark is none }
+  claim Plan.new(nodes, max_budget).least_budget() == 0
+  claim Plan.new(nodes, max_budget).trim(0).value >= 0
+
+  nothing = nodes.map(_ => Choice.dropped)
+  prove every index in 0..nodes.size { rules.needed_loss(nodes, index) == 0 }
+  prove rules.meets_marks(nodes, nothing)
+    and rules.total_cost(nodes, nothing) == 0
+    and rules.total_value(nodes, nothing) == 0
 }

@@ -4,9 +4,12 @@
 pub module
 
 import ./core/marks
-import ./core/optimality { nothing_is_better, ties_go_to_the_fuller }
+import ./core/optimality { nothing_is_better, nothing_is_cheaper, ties_go_to_the_fuller }
 import ./core/outline { Outline }
-import ./core/rules { is_allowed, summaries_stand_alone, total_cost, total_value, wins_tie }
+import ./core/rules {
+  can_meet_marks, is_allowed, is_least_budget, meets_marks, negative_values_fit,
+  summaries_stand_alone, total_cost, total_value, wins_tie,
+}
 import ./core/search
 import ./core/stored { Decisions }
 import ./core/tables
@@ -38,6 +41,7 @@ pub type Plan {
   claim @outline.has_largest_last(@nodes)
   claim search.are_best(@nodes, @outline, @decisions, @max_budget)
     and search.is_table_for(@nodes, @outline, 0, @steps, @max_budget)
+  claim @steps.size > 0 and is_least_budget(@nodes, @steps[0].budget)
   // However often a node's best choice changes with the budget, little is kept for it.
   claim every decisions in @decisions { decisions.size() <= @max_budget / 32 + 1 }
 
@@ -62,10 +66,28 @@ pub BudgetTooSmall is Shown {
 // Its time grows with the number of nodes times the number of steps, so give a large tree the
 // largest budget that you'll ask about.
 export fn Plan.new(nodes: [Node], max_budget: Budget = Int.max_value()) -> Plan fails TreeError {
-  // Only a malformed tree is refused, and the plan is for the tree and the budget that were given.
-  claim succeeds == (tree.is_tree(nodes) and tree.values_fit(nodes))
+  spec is_well_formed = tree.is_tree(nodes) and tree.values_fit(nodes)
+
+  // Nothing else is refused, and the plan is for the tree and the budget that were given.
+  claim succeeds
+    == (is_well_formed and negative_values_fit(nodes) and can_meet_marks(nodes, max_budget))
   claim if succeeds { result.nodes == nodes and result.max_budget == max_budget }
-  claim if fails TreeError(error) { error.is_true_of(nodes) and error.is_first_in(nodes) }
+
+  // A refusal gives the first reason that applies.
+  claim if fails TreeError(error) {
+    if not is_well_formed {
+      error.is_true_of(nodes) and error.is_first_in(nodes)
+    } else if not negative_values_fit(nodes) {
+      error == :values_too_negative
+    } else if not can_meet_marks(nodes, Int.max_value()) {
+      error == :least_budget_too_large
+    } else {
+      error is :max_budget_too_small(given, least)
+        and given == max_budget
+        and is_least_budget(nodes, least)
+    }
+  }
+
   claim never panics
   claim terminates
 
@@ -74,6 +96,7 @@ export fn Plan.new(nodes: [Node], max_budget: Budget = Int.max_value()) -> Plan 
   marks.check_values(nodes, minimums)
 
   outline = Outline.largest_last(nodes)
+  proof nothing_is_cheaper(nodes, outline)
   least_budget = marks.find_least_budget(nodes, outline, minimums) else fail :least_budget_too_large
   if max_budget < least_budget { fail :max_budget_too_small(max_budget, least_budget) }
 
@@ -91,14 +114,24 @@ export fn Plan.new(nodes: [Node], max_budget: Budget = Int.max_value()) -> Plan 
 // The most valuable trimmed tree that meets every mark within a budget, and the cheapest one if
 // several are worth as much.
 export fn Plan.trim(self, budget: Budget) -> Trimmed fails BeyondPlan | BudgetTooSmall {
-  // Every budget that the plan covers gets an answer.
-  claim fails == (budget > @max_budget)
+  // Every budget that the plan covers gets an answer, unless nothing within it meets the marks.
+  claim fails == (budget > @max_budget or not can_meet_marks(@nodes, budget))
   claim if fails BeyondPlan(error) { error == BeyondPlan { budget, max_budget: @max_budget } }
+  claim (fails BeyondPlan) == (budget > @max_budget)
+  claim if fails BudgetTooSmall(error) {
+    error.budget == budget
+      and budget < error.least_budget
+      and is_least_budget(@nodes, error.least_budget)
+  }
+
   claim never panics
   claim terminates
 
   // A node is only kept or summarized if its parent is kept.
   claim if succeeds { is_allowed(@nodes, result.choices) }
+
+  // Every mark is met.
+  claim if succeeds { meets_marks(@nodes, result.choices) }
 
   // A summary never appears along with anything that it replaces.
   claim if succeeds { summaries_stand_alone(@nodes, result.choices) }
@@ -116,11 +149,11 @@ export fn Plan.trim(self, budget: Budget) -> Trimmed fails BeyondPlan | BudgetTo
   claim if succeeds { total_cost(@nodes, result.choices) == result.cost <= budget }
   claim if succeeds { total_value(@nodes, result.choices) == result.value }
 
-  // No other way to trim the tree within the budget is worth more, and no cheaper way is worth as
+  // No other way to meet the marks within the budget is worth more, and no cheaper way is worth as
   // much.
   claim if succeeds {
     every other: List<Choice> {
-      if is_allowed(@nodes, other) and total_cost(@nodes, other) <= budget {
+      if meets_marks(@nodes, other) and total_cost(@nodes, other) <= budget {
         total_value(@nodes, other) <= result.value
           and if total_cost(@nodes, other) < result.cost {
             total_value(@nodes, other) < result.value
@@ -133,7 +166,7 @@ export fn Plan.trim(self, budget: Budget) -> Trimmed fails BeyondPlan | BudgetTo
   // in the outline that has the largest branches last.
   claim if succeeds {
     every other: List<Choice> {
-      if is_allowed(@nodes, other)
+      if meets_marks(@nodes, other)
           and total_cost(@nodes, other) == result.cost
           and total_value(@nodes, other) == result.value {
         wins_tie(@outline.order, result.choices, other)
@@ -155,9 +188,12 @@ export fn Plan.trim(self, budget: Budget) -> Trimmed fails BeyondPlan | BudgetTo
   // Anything above the last step that's covered would be spent for no gain.
   step = tables.step_at(@steps, budget)
   prove every other: List<Choice> {
-    if is_allowed(@nodes, other) and total_cost(@nodes, other) <= budget {
+    if meets_marks(@nodes, other) and total_cost(@nodes, other) <= budget {
       total_cost(@nodes, other) >= 0
-        and total_value(@nodes, other) <= tables.value_for(@steps, total_cost(@nodes, other))
+        and tables.is_at_most(
+          total_value(@nodes, other),
+          tables.value_for(@steps, total_cost(@nodes, other)),
+        )
     }
   } by {
     nothing_is_better(@nodes, @outline, other, total_cost(@nodes, other))
@@ -168,7 +204,7 @@ export fn Plan.trim(self, budget: Budget) -> Trimmed fails BeyondPlan | BudgetTo
   // They can't cost less than the step, or a smaller budget would have bought its value.
   proof nothing_is_better(@nodes, @outline, choices, total_cost(@nodes, choices))
   prove every other: List<Choice> {
-    if is_allowed(@nodes, other)
+    if meets_marks(@nodes, other)
         and total_cost(@nodes, other) == step.budget
         and total_value(@nodes, other) == step.value {
       wins_tie(@outline.order, choices, other)
@@ -183,11 +219,18 @@ export fn Plan.trim(self, budget: Budget) -> Trimmed fails BeyondPlan | BudgetTo
 }
 
 // The smallest cost of any trimmed tree that meets every mark. It's 0 if there are no marks.
-export fn Plan.least_budget(self) -> Budget { @steps[0].budget }
+export fn Plan.least_budget(self) -> Budget {
+  claim is_least_budget(@nodes, result) and result <= @max_budget
+  claim never panics
+  claim terminates
+
+  @steps[0].budget
+}
 
 // The least budget, and then each one at which a greater value becomes possible, in rising order.
 export fn Plan.steps(self) -> [Step] {
   claim tables.is_table(result)
+  claim result.first()?.budget == @least_budget()
   claim never panics
   claim terminates
 

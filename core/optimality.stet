@@ -1,29 +1,36 @@
-// Proves that no way of trimming a tree is worth more than the search finds, and which way wins a
-// tie. None of this is compiled.
+// Proves that no way of trimming a tree is worth more than the search finds, that none costs less
+// than the least budget, and which way wins a tie. None of this is compiled.
 
+import ./marks { least_from, minimum_of, minimums_stand_for_marks }
 import ./outline { Outline }
-import ./rules { change_one, fullness, is_allowed, total_cost, total_value, wins_tie }
-import ./search { are_preferred, best_from, best_with, preferred_from }
+import ./rules {
+  change_one, fullness, is_least_budget, meets_marks, total_cost, total_value, wins_tie,
+}
+import ./search { are_preferred, best_from, best_starts_at_least, best_with, preferred_from }
+import ./tables { is_at_most, may_choose }
 import ./tree { Choice, Node }
 
 pub proof fn nothing_is_better(nodes: [Node], outline: Outline, choices: [Choice], budget: Int) {
-  require outline.fits(nodes), is_allowed(nodes, choices), total_cost(nodes, choices) <= budget
-  claim budget >= 0 and total_value(nodes, choices) <= best_from(nodes, outline, 0, budget)
+  require outline.fits(nodes), meets_marks(nodes, choices), total_cost(nodes, choices) <= budget
+  claim budget >= 0
+    and is_at_most(total_value(nodes, choices), best_from(nodes, outline, 0, budget))
 
+  minimums_stand_for_marks(nodes, choices)
   nothing_is_better_from(nodes, outline, choices, 0, budget)
 }
 
-// What's left of an allowed way once the nodes before `line` have been set aside.
+// What's left of a way that meets the marks, once the nodes before `line` have been set aside.
 spec fn is_allowed_from(nodes: [Node], outline: Outline, choices: [Choice], line: Int) -> Bool {
   require outline.fits(nodes)
 
   choices.size == nodes.size and every index, node in nodes {
-    if choices[index] != :dropped {
-      outline.spans[index].start >= line
-        and node.offers(choices[index])
-        and if node.parent is some(parent) and outline.spans[parent].start >= line {
-          choices[parent] == :kept
-        }
+    is_cut_off = node.parent is some(parent)
+      and outline.spans[parent].start >= line
+      and choices[parent] != :kept
+    if outline.spans[index].start < line or is_cut_off {
+      choices[index] == :dropped
+    } else {
+      may_choose(node, minimum_of(nodes, index), choices[index])
     }
   }
 }
@@ -39,7 +46,8 @@ proof fn nothing_is_better_from(
 ) {
   require outline.fits(nodes), 0 <= line <= nodes.size
   require is_allowed_from(nodes, outline, choices, line), total_cost(nodes, choices) <= budget
-  claim budget >= 0 and total_value(nodes, choices) <= best_from(nodes, outline, line, budget)
+  claim budget >= 0
+    and is_at_most(total_value(nodes, choices), best_from(nodes, outline, line, budget))
   decreases nodes.size - line
 
   if line < nodes.size {
@@ -64,10 +72,11 @@ pub proof fn ties_go_to_the_fuller(
   budget: Int,
 ) {
   require outline.fits(nodes), are_preferred(nodes, outline, chosen, budget)
-  require is_allowed(nodes, other), total_cost(nodes, other) <= budget
+  require meets_marks(nodes, other), total_cost(nodes, other) <= budget
   require total_value(nodes, other) == best_from(nodes, outline, 0, budget)
   claim wins_tie(outline.order, chosen, other)
 
+  minimums_stand_for_marks(nodes, other)
   prove every at, index in outline.order {
     if every earlier in 0..at {
       chosen[outline.order[earlier]] == other[outline.order[earlier]]
@@ -91,7 +100,7 @@ proof fn ties_go_to_the_fuller_from(
 ) {
   require outline.fits(nodes), 0 <= line <= at < nodes.size
   require is_allowed_from(nodes, outline, other, line), total_cost(nodes, other) <= budget
-  require total_value(nodes, other) >= best_from(nodes, outline, line, budget)
+  require is_at_most(best_from(nodes, outline, line, budget), total_value(nodes, other))
   require every earlier in line..at {
     other[outline.order[earlier]] == preferred_from(nodes, outline, line, budget, earlier)
   }
@@ -115,4 +124,41 @@ proof fn ties_go_to_the_fuller_from(
   if following <= at {
     ties_go_to_the_fuller_from(nodes, outline, rest, following, left, at)
   }
+}
+
+pub proof fn nothing_is_cheaper(nodes: [Node], outline: Outline) {
+  require outline.fits(nodes)
+  claim is_least_budget(nodes, least_from(nodes, outline, 0))
+
+  minimums_stand_for_marks(nodes, cheapest_from(nodes, outline, 0))
+  prove every other: List<Choice> {
+    if meets_marks(nodes, other) { total_cost(nodes, other) >= least_from(nodes, outline, 0) }
+  } by {
+    nothing_is_better(nodes, outline, other, total_cost(nodes, other))
+    best_starts_at_least(nodes, outline, 0, total_cost(nodes, other))
+  }
+}
+
+// A way that shows that the least budget is enough.
+spec fn cheapest_from(nodes: [Node], outline: Outline, line: Int) -> [Choice] {
+  require outline.fits(nodes), 0 <= line <= nodes.size
+  claim is_allowed_from(nodes, outline, result, line)
+    and total_cost(nodes, result) == least_from(nodes, outline, line)
+  decreases nodes.size - line
+
+  if line == nodes.size { return nodes.map(_ => Choice.dropped) }
+  index = outline.order[line]
+  choice: Choice = if minimum_of(nodes, index) == :dropped {
+    :dropped
+  } else if least_from(nodes, outline, line)
+      == nodes[index].cost + least_from(nodes, outline, line + 1) {
+    :kept
+  } else {
+    :summarized
+  }
+
+  rest =
+    cheapest_from(nodes, outline, if choice == :kept { line + 1 } else { outline.spans[index].end })
+  proof change_one(nodes, rest, index, choice)
+  rest.with_item_at(index, choice)
 }

@@ -77,6 +77,16 @@ pub spec fn is_covered(nodes: [Node], choices: [Choice], index: Int) -> Bool {
   }
 }
 
+pub spec fn can_meet_marks(nodes: [Node], budget: Int) -> Bool {
+  any choices: List<Choice> {
+    meets_marks(nodes, choices) and total_cost(nodes, choices) <= budget
+  }
+}
+
+pub spec fn is_least_budget(nodes: [Node], budget: Int) -> Bool {
+  can_meet_marks(nodes, budget) and not can_meet_marks(nodes, budget - 1)
+}
+
 // It's a marked node, or an ancestor of one.
 pub spec fn is_needed(nodes: [Node], index: Int) -> Bool {
   require is_tree(nodes)

@@ -7,9 +7,13 @@
 
 part proofs/search
 
+import ./marks { least_from, minimum_of }
 import ./outline { Outline, as_much_follows }
+import ./rules { needed_loss }
 import ./stored { Decisions }
-import ./tables { Step, can_afford, combine, is_table, value_for }
+import ./tables {
+  Combined, Step, choice_for, combine, is_at_most, is_best, is_table, may_choose, value_for,
+}
 import ./tree { Choice, Node }
 
 pub data Solution {
@@ -21,6 +25,9 @@ pub data Solution {
 
 pub fn solve(nodes: [Node], outline: Outline, minimums: [Choice], max_budget: Int) -> Solution {
   proved require outline.has_largest_last(nodes), tree.values_fit(nodes), max_budget >= 0
+  proved require marks.are_minimums(nodes, minimums), rules.negative_values_fit(nodes)
+  proved require least_from(nodes, outline, 0) <= max_budget
+  claim result.steps.size > 0 and result.steps[0].budget == least_from(nodes, outline, 0)
   claim is_table_for(nodes, outline, 0, result.steps, max_budget)
   claim are_best(nodes, outline, result.decisions, max_budget)
   claim every for_line in result.decisions { for_line.size() <= max_budget / 32 + 1 }
@@ -56,6 +63,15 @@ pub fn solve(nodes: [Node], outline: Outline, minimums: [Choice], max_budget: In
     proof ceiling_has_room(nodes, outline, line, line + 1)
     proof ceiling_has_room(nodes, outline, line, end)
     combined = combine(node, minimums[index], steps_from[line + 1], steps_from[end], max_budget)
+    proof combining_finds_the_best(
+      nodes,
+      outline,
+      line,
+      steps_from[line + 1],
+      steps_from[end],
+      combined,
+      max_budget,
+    )
     prove is_table_for(nodes, outline, line, combined.steps, max_budget)
     steps_from[line] = take combined.steps
     decisions[line] = Decisions.of(combined.decisions)
@@ -69,5 +85,6 @@ pub fn solve(nodes: [Node], outline: Outline, minimums: [Choice], max_budget: In
     proof few_are_needed(nodes, outline, line, steps_from)
   }
 
+  proof table_starts_at_least(nodes, outline, steps_from[0], max_budget)
   Solution { steps: steps_from[0], decisions }
 }

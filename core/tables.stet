@@ -6,6 +6,7 @@
 
 part proofs/tables
 
+import ./rules { fullness }
 import ./tree { Choice, Node }
 
 // `value` is the best that `budget` can buy, and no smaller budget buys as much.
@@ -34,7 +35,15 @@ pub fn combine(
   claim every decision in result.decisions { decision.budget <= max_budget }
   claim every step in result.steps { step.budget <= max_budget }
   claim every b in 0..=max_budget {
-    is_best(node, next, after, b, choice_for(result.decisions, b), value_for(result.steps, b))
+    is_best(
+      node,
+      minimum,
+      next,
+      after,
+      b,
+      choice_for(result.decisions, b),
+      value_for(result.steps, b),
+    )
   }
 
   var keep = Offer { cost: node.cost, value: node.value, rest: next }
@@ -49,15 +58,16 @@ pub fn combine(
   var steps = List<Step>(), decisions = List<Decision>(), budget = 0
   loop {
     invariant 0 <= budget <= max_budget
-    invariant keep.is_for(node, :kept, next) and keep.is_ready_for(budget)
-    invariant summarize.is_for(node, :summarized, after) and summarize.is_ready_for(budget)
-    invariant drop.is_for(node, :dropped, after) and drop.is_ready_for(budget)
-    invariant if budget == 0 { steps.is_empty() } else { is_table(steps) }
+    invariant keep.is_for(node, minimum, :kept, next) and keep.is_ready_for(budget)
+    invariant summarize.is_for(node, minimum, :summarized, after) and summarize.is_ready_for(budget)
+    invariant drop.is_for(node, minimum, :dropped, after) and drop.is_ready_for(budget)
+    invariant is_table(steps)
+    invariant top_value(steps) <= max(top_value(next), top_value(after)) + node.most_worth()
     invariant every step in steps { step.budget < budget }
     invariant if budget == 0 { decisions.is_empty() } else { are_in_order(decisions) }
     invariant every decision in decisions { decision.budget < budget }
     invariant every b in 0..budget {
-      is_best(node, next, after, b, choice_for(decisions, b), value_for(steps, b))
+      is_best(node, minimum, next, after, b, choice_for(decisions, b), value_for(steps, b))
     }
 
     decreases max_budget - budget
@@ -68,13 +78,14 @@ pub fn combine(
     best.consider(:summarized, edit summarize, budget)
     best.consider(:kept, edit keep, budget)
 
-    prove budget <= best.until <= max_budget and best.value >= 0
+    spec found = best.choice.map(_ => best.value)
+    prove budget <= best.until <= max_budget
     prove every b in budget..=best.until {
-      is_best(node, next, after, b, best.choice else :dropped, best.value)
+      is_best(node, minimum, next, after, b, best.choice else :dropped, found)
     }
 
     // The value can't fall, since the last choice can still be afforded.
-    prove if steps.last() is some(last) { last.value <= best.value } by {
+    prove if steps.last() is some(last) { is_at_most(last.value, found) } by {
       spec earlier = choice_for(decisions, budget - 1)
       spec left = budget - node.price(earlier)
       value_never_falls(if earlier == :kept { next } else { after }, left - 1, left)
@@ -105,12 +116,13 @@ data Best { choice: Choice?, value: Int, until: Int }
 // Moves an offer on to `budget`, and takes it if it's at least as good as the best so far.
 inline fn Best.consider(edit self, choice: Choice, edit offer: Offer, budget: Int) {
   proved require is_table(offer.rest), offer.is_ready_for(budget), budget <= @until
+  proved require offer.value + top_value(offer.rest) <= Int.max_value()
   claim offer == Offer { ..old offer, reached: offer.reached }
   claim budget <= @until <= old @until
   claim offer.is_ready_for(budget + 1) and offer.is_ready_for(@until + 1)
   claim every b in budget..=@until {
-    if offer.cost <= b and offer.value + value_for(offer.rest, b - offer.cost) >= old @value {
-      @choice == choice and @value == offer.value + value_for(offer.rest, b - offer.cost)
+    if total_with(offer.value, offer.rest, b - offer.cost) is some(total) and total >= old @value {
+      @choice == choice and @value == total
     } else {
       @choice == old @choice and @value == old @value
     }
@@ -134,11 +146,11 @@ inline fn Best.consider(edit self, choice: Choice, edit offer: Offer, budget: In
 
 // The last step that a budget covers.
 pub fn step_at(steps: [Step], budget: Int) -> Step {
-  proved require is_table(steps), budget >= 0
+  proved require is_table(steps), steps.size > 0, budget >= steps[0].budget
   claim steps.has(result) and result.budget <= budget
   claim every step in steps { step.budget <= result.budget or step.budget > budget }
   claim every b in result.budget..=budget { value_for(steps, b) == result.value }
-  claim every b in 0..result.budget { value_for(steps, b) < result.value }
+  claim every b in 0..result.budget { is_at_most(value_for(steps, b), result.value - 1) }
 
   steps[steps.partition_point(step => step.budget <= budget) - 1]
 }

@@ -2,8 +2,9 @@
 
 part proofs/trimming
 
+import ./marks { gets_its_minimum }
 import ./outline { Outline }
-import ./rules { depth_of, is_allowed, total_cost, total_value }
+import ./rules { depth_of, is_allowed, meets_marks, total_cost, total_value }
 import ./search { are_best, are_preferred, best_from, preferred_from }
 import ./stored { Decisions }
 import ./tree { Choice, Node }
@@ -28,7 +29,9 @@ pub fn choose(
   budget: Int,
 ) -> List<Choice> {
   proved require budget >= 0, are_best(nodes, outline, decisions, budget)
+  proved require best_from(nodes, outline, 0, budget) is not none
   claim is_allowed(nodes, result)
+  claim meets_marks(nodes, result)
   claim total_cost(nodes, result) <= budget
   claim total_value(nodes, result) == best_from(nodes, outline, 0, budget)
   claim are_preferred(nodes, outline, result, budget)
@@ -44,8 +47,12 @@ pub fn choose(
     }
 
     invariant total_cost(nodes, choices) + left == budget
-    invariant total_value(nodes, choices) + best_from(nodes, outline, line, left)
-      == best_from(nodes, outline, 0, budget)
+    invariant best_from(nodes, outline, line, left) is some(rest)
+      and best_from(nodes, outline, 0, budget) == total_value(nodes, choices) + rest
+
+    invariant every other, span in outline.spans {
+      if span.start < line { gets_its_minimum(nodes, choices, other) }
+    }
 
     invariant every at, other in outline.order {
       preferred_from(nodes, outline, 0, budget, at)
@@ -60,6 +67,7 @@ pub fn choose(
     line = if choice == :kept { line + 1 } else { outline.spans[index].end }
   }
 
+  proof marks.minimums_stand_for_marks(nodes, choices)
   choices
 }
 

@@ -93,15 +93,18 @@ proof fn passing_up_is_enough(nodes: [Node], minimums: [Choice], index: Int) {
   }
 }
 
-// Each root, and each child of a kept node, gets at least its minimum.
 pub spec fn meets_minimums(nodes: [Node], choices: [Choice]) -> Bool {
   require is_tree(nodes), choices.size == nodes.size
 
-  every index in 0..nodes.size {
-    if has_its_parent(nodes, choices, index) {
-      fullness(choices[index]) >= fullness(minimum_of(nodes, index))
-    }
-  }
+  every index in 0..nodes.size { gets_its_minimum(nodes, choices, index) }
+}
+
+// A minimum only binds a root, or the child of a kept node.
+pub spec fn gets_its_minimum(nodes: [Node], choices: [Choice], index: Int) -> Bool {
+  require is_tree(nodes), choices.size == nodes.size, 0 <= index < nodes.size
+
+  not has_its_parent(nodes, choices, index)
+    or fullness(choices[index]) >= fullness(minimum_of(nodes, index))
 }
 
 spec fn has_its_parent(nodes: [Node], choices: [Choice], index: Int) -> Bool {
@@ -116,11 +119,7 @@ pub proof fn minimums_stand_for_marks(nodes: [Node], choices: [Choice]) {
   claim meets_marks(nodes, choices) == meets_minimums(nodes, choices)
 
   if meets_marks(nodes, choices) {
-    prove every index in 0..nodes.size {
-      if has_its_parent(nodes, choices, index) {
-        fullness(choices[index]) >= fullness(minimum_of(nodes, index))
-      }
-    } by {
+    prove every index in 0..nodes.size { gets_its_minimum(nodes, choices, index) } by {
       marks_give_minimum(nodes, choices, index)
     }
   }
@@ -161,8 +160,7 @@ proof fn dropping_uncovers(nodes: [Node], choices: [Choice], index: Int, top: In
 
 proof fn marks_give_minimum(nodes: [Node], choices: [Choice], index: Int) {
   require meets_marks(nodes, choices), 0 <= index < nodes.size
-  require has_its_parent(nodes, choices, index)
-  claim fullness(choices[index]) >= fullness(minimum_of(nodes, index))
+  claim gets_its_minimum(nodes, choices, index)
 
   prove every other in 0..nodes.size {
     if is_below(nodes, other, index) and choices[other] != :dropped { choices[index] == :kept }
@@ -171,7 +169,9 @@ proof fn marks_give_minimum(nodes: [Node], choices: [Choice], index: Int) {
   }
 
   prove every other in 0..nodes.size {
-    if (other == index or is_below(nodes, other, index)) and choices[index] == :dropped {
+    if (other == index or is_below(nodes, other, index))
+        and has_its_parent(nodes, choices, index)
+        and choices[index] == :dropped {
       not is_covered(nodes, choices, other)
     }
   } by {

@@ -3,33 +3,40 @@
 part of search
 
 // The most that a budget can buy from this line on, if the ancestors of its node are kept.
-pub spec fn best_from(nodes: [Node], outline: Outline, line: Int, budget: Int) -> Int {
+// It's none if the budget is too small to meet the marks.
+pub spec fn best_from(nodes: [Node], outline: Outline, line: Int, budget: Int) -> Int? {
   require outline.fits(nodes), 0 <= line <= nodes.size
   decreases (nodes.size - line, 1)
 
+  if budget < 0 { return none }
   if line == nodes.size { return 0 }
   kept = best_with(nodes, outline, line, budget, :kept)
   summarized = best_with(nodes, outline, line, budget, :summarized)
   dropped = best_with(nodes, outline, line, budget, :dropped)
-  max(kept, max(summarized, dropped))
+  better(kept, better(summarized, dropped))
 }
 
-// The same, given the choice for the line's own node. It's 0 if that can't be afforded.
+spec fn better(a: Int?, b: Int?) -> Int? {
+  if is_at_most(a, b) { b } else { a }
+}
+
+// The same, given the choice for the line's own node.
 pub spec fn best_with(
   nodes: [Node],
   outline: Outline,
   line: Int,
   budget: Int,
   choice: Choice,
-) -> Int {
+) -> Int? {
   require outline.fits(nodes), 0 <= line < nodes.size
   decreases (nodes.size - line, 0)
 
   index = outline.order[line]
   node = nodes[index]
-  if not can_afford(node, choice, budget) { return 0 }
+  if not may_choose(node, minimum_of(nodes, index), choice) { return none }
   following = if choice == :kept { line + 1 } else { outline.spans[index].end }
-  node.worth(choice) + best_from(nodes, outline, following, budget - node.price(choice))
+  rest = best_from(nodes, outline, following, budget - node.price(choice)) else return none
+  node.worth(choice) + rest
 }
 
 // The fullest of the best choices for the node on this line.
@@ -49,7 +56,7 @@ pub spec fn is_best_choice(
 ) -> Bool {
   require outline.fits(nodes), 0 <= line < nodes.size
 
-  can_afford(nodes[outline.order[line]], choice, budget)
+  best_with(nodes, outline, line, budget, choice) is not none
     and best_with(nodes, outline, line, budget, choice) == best_from(nodes, outline, line, budget)
 }
 
@@ -106,10 +113,23 @@ pub spec fn are_best_for(
   require outline.fits(nodes), 0 <= line < nodes.size
 
   decisions.is_valid() and every budget in 0..=max_budget {
-    choice = decisions.choice_for(budget)
-    is_best_choice(nodes, outline, line, budget, choice)
-      and choice == preferred(nodes, outline, line, budget)
+    is_right_choice(nodes, outline, line, budget, decisions.choice_for(budget))
   }
+}
+
+// Any choice will do where the budget is too small, since trimming never gets there.
+spec fn is_right_choice(
+  nodes: [Node],
+  outline: Outline,
+  line: Int,
+  budget: Int,
+  choice: Choice,
+) -> Bool {
+  require outline.fits(nodes), 0 <= line < nodes.size
+
+  best_from(nodes, outline, line, budget) is none
+    or (is_best_choice(nodes, outline, line, budget, choice)
+      and choice == preferred(nodes, outline, line, budget))
 }
 
 pub spec fn are_best(
@@ -137,6 +157,102 @@ proof fn ceiling_has_room(nodes: [Node], outline: Outline, line: Int, later: Int
 
   spec index = outline.order[line]
   claim ceiling(nodes, outline, later) + nodes[index].most_worth() <= ceiling(nodes, outline, line)
+}
+
+// No table for this line can have a lower value.
+spec fn floor(nodes: [Node], outline: Outline, line: Int) -> Int {
+  require outline.fits(nodes)
+  claim range_list(0, nodes.size).sum(index => needed_loss(nodes, index)) <= result <= 0
+
+  range_list(0, nodes.size)
+    .sum(index => if outline.spans[index].start >= line { needed_loss(nodes, index) } else { 0 })
+}
+
+proof fn floor_has_room(nodes: [Node], outline: Outline, line: Int, later: Int) {
+  require outline.fits(nodes), 0 <= line < later <= nodes.size
+
+  spec index = outline.order[line]
+  claim floor(nodes, outline, later) + needed_loss(nodes, index) >= floor(nodes, outline, line)
+
+  prove range_list(0, nodes.size)
+    == range_list(0, index) + [index] + range_list(index + 1, nodes.size)
+}
+
+// There's a best value for just the budgets that can meet the marks. Only the nodes that the marks
+// need can pull it down, since any other may be dropped.
+pub proof fn best_starts_at_least(nodes: [Node], outline: Outline, line: Int, budget: Int) {
+  require outline.fits(nodes), 0 <= line <= nodes.size
+
+  spec best = best_from(nodes, outline, line, budget)
+  claim (best is not none) == (budget >= least_from(nodes, outline, line))
+  claim if best is some(value) { value >= floor(nodes, outline, line) }
+
+  decreases nodes.size - line
+
+  if line < nodes.size {
+    index = outline.order[line]
+    end = outline.spans[index].end
+    best_starts_at_least(nodes, outline, line + 1, budget - nodes[index].price(:kept))
+    best_starts_at_least(nodes, outline, end, budget - nodes[index].price(:summarized))
+    best_starts_at_least(nodes, outline, end, budget)
+    marks.skipping_is_cheapest(nodes, outline, index, line + 1)
+    marks.loss_follows_minimum(nodes, index)
+    floor_has_room(nodes, outline, line, line + 1)
+    floor_has_room(nodes, outline, line, end)
+  }
+}
+
+proof fn table_starts_at_least(nodes: [Node], outline: Outline, steps: [Step], max_budget: Int) {
+  require outline.fits(nodes), is_table_for(nodes, outline, 0, steps, max_budget)
+  require least_from(nodes, outline, 0) <= max_budget
+  claim steps.size > 0 and steps[0].budget == least_from(nodes, outline, 0)
+
+  best_starts_at_least(nodes, outline, 0, least_from(nodes, outline, 0))
+  prove steps.size > 0
+  best_starts_at_least(nodes, outline, 0, steps[0].budget)
+  prove value_for(steps, steps[0].budget) is not none
+}
+
+// Combining leaves out the totals that are too low for an Int, but the best is never among them.
+proof fn combining_finds_the_best(
+  nodes: [Node],
+  outline: Outline,
+  line: Int,
+  next: [Step],
+  after: [Step],
+  combined: Combined,
+  max_budget: Int,
+) {
+  require outline.fits(nodes), rules.negative_values_fit(nodes), 0 <= line < nodes.size
+
+  spec index = outline.order[line]
+
+  require is_table_for(nodes, outline, line + 1, next, max_budget)
+  require is_table_for(nodes, outline, outline.spans[index].end, after, max_budget)
+  require every b in 0..=max_budget {
+    is_best(
+      nodes[index],
+      minimum_of(nodes, index),
+      next,
+      after,
+      b,
+      choice_for(combined.decisions, b),
+      value_for(combined.steps, b),
+    )
+  }
+
+  claim every b in 0..=max_budget {
+    value_for(combined.steps, b) == best_from(nodes, outline, line, b)
+      and is_right_choice(nodes, outline, line, b, choice_for(combined.decisions, b))
+  } by {
+    best_starts_at_least(nodes, outline, line, b)
+    end = outline.spans[index].end
+    left = b - nodes[index].price(:kept)
+    prove value_for(next, left) == best_from(nodes, outline, line + 1, left)
+    rest = b - nodes[index].price(:summarized)
+    prove value_for(after, rest) == best_from(nodes, outline, end, rest)
+    prove value_for(after, b) == best_from(nodes, outline, end, b)
+  }
 }
 
 // A table is only held for this line, or for the end of a branch that the line before it is in.

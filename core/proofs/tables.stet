@@ -3,14 +3,14 @@
 part of tables
 
 pub spec fn is_table(steps: [Step]) -> Bool {
-  steps.size > 0 and steps[0].budget == 0 and steps[0].value >= 0 and every j in 0..steps.size {
+  (every step in steps { step.budget >= 0 }) and every j in 0..steps.size {
     every i in 0..j {
       steps[i].budget < steps[j].budget and steps[i].value < steps[j].value
     }
   }
 }
 
-pub spec fn top_value(steps: [Step]) -> Int { steps.last()?.value else 0 }
+pub spec fn top_value(steps: [Step]) -> Int { max(0, steps.last()?.value else 0) }
 
 pub spec fn are_in_order(decisions: [Decision]) -> Bool {
   decisions.size > 0 and decisions[0].budget == 0 and every j in 0..decisions.size {
@@ -18,8 +18,13 @@ pub spec fn are_in_order(decisions: [Decision]) -> Bool {
   }
 }
 
-pub spec fn value_for(steps: [Step], budget: Int) -> Int {
-  last = steps.last() else return 0
+// It's none where the budget is too small to meet the marks.
+pub spec fn value_for(steps: [Step], budget: Int) -> Int? {
+  claim if result is not none {
+    any step in steps { step.budget <= budget }
+  }
+
+  last = steps.last() else return none
   if last.budget <= budget { last.value } else { value_for(steps[..steps.size - 1], budget) }
 }
 
@@ -32,40 +37,66 @@ pub spec fn choice_for(decisions: [Decision], budget: Int) -> Choice {
   }
 }
 
-pub spec fn can_afford(node: Node, choice: Choice, budget: Int) -> Bool {
-  node.offers(choice) and node.price(choice) <= budget
+// Any value is better than none.
+pub spec fn is_at_most(a: Int?, b: Int?) -> Bool {
+  if a is some(low) { b is some(high) and low <= high } else { true }
 }
 
-// What a choice is worth along with the rest of the outline, or 0 if it can't be afforded.
-spec fn outcome(node: Node, next: [Step], after: [Step], budget: Int, choice: Choice) -> Int {
-  if not can_afford(node, choice, budget) { return 0 }
-  node.worth(choice)
-    + value_for(if choice == :kept { next } else { after }, budget - node.price(choice))
+pub spec fn may_choose(node: Node, minimum: Choice, choice: Choice) -> Bool {
+  node.offers(choice) and fullness(choice) >= fullness(minimum)
 }
 
-// No choice is worth more, and no fuller one is worth as much.
-spec fn is_best(
+// What `value` comes to along with what's bought from `rest`, unless that's too low for an Int.
+spec fn total_with(value: Int, rest: [Step], budget: Int) -> Int? {
+  bought = value_for(rest, budget) else return none
+  if value + bought >= Int.min_value() { value + bought } else { none }
+}
+
+// What a choice is worth along with the rest of the outline, if it can be made.
+pub spec fn outcome(
   node: Node,
+  minimum: Choice,
   next: [Step],
   after: [Step],
   budget: Int,
   choice: Choice,
-  value: Int,
-) -> Bool {
-  can_afford(node, choice, budget)
-    and value == outcome(node, next, after, budget, choice)
-    and value >= outcome(node, next, after, budget, :kept)
-    and value >= outcome(node, next, after, budget, :summarized)
-    and value >= outcome(node, next, after, budget, :dropped)
-    and (if choice != :kept and can_afford(node, :kept, budget) {
-      value > outcome(node, next, after, budget, :kept)
-    })
-    and if choice == :dropped and can_afford(node, :summarized, budget) {
-      value > outcome(node, next, after, budget, :summarized)
-    }
+) -> Int? {
+  if not may_choose(node, minimum, choice) { return none }
+  total_with(
+    node.worth(choice),
+    if choice == :kept { next } else { after },
+    budget - node.price(choice),
+  )
 }
 
-spec fn Offer.is_for(self, node: Node, choice: Choice, rest: [Step]) -> Bool {
+// No choice is worth more, and no fuller one is worth as much.
+pub spec fn is_best(
+  node: Node,
+  minimum: Choice,
+  next: [Step],
+  after: [Step],
+  budget: Int,
+  choice: Choice,
+  value: Int?,
+) -> Bool {
+  kept = outcome(node, minimum, next, after, budget, :kept)
+  summarized = outcome(node, minimum, next, after, budget, :summarized)
+  dropped = outcome(node, minimum, next, after, budget, :dropped)
+  is_at_most(kept, value)
+    and is_at_most(summarized, value)
+    and is_at_most(dropped, value)
+    and (value is none or match choice {
+      :kept => value == kept
+      :summarized => value == summarized and value != kept
+      :dropped => value == dropped and value != kept and value != summarized
+    })
+}
+
+spec fn Offer.is_for(self, node: Node, minimum: Choice, choice: Choice, rest: [Step]) -> Bool {
+  if not may_choose(node, minimum, choice) {
+    return @cost == 0 and @value == 0 and @rest.is_empty()
+  }
+
   @cost == node.price(choice) and @value == node.worth(choice) and @rest == rest
 }
 
@@ -78,7 +109,8 @@ spec fn Offer.is_ready_for(self, budget: Int) -> Bool {
 
 proof fn value_never_falls(steps: [Step], smaller: Int, larger: Int) {
   require is_table(steps), smaller <= larger
-  claim 0 <= value_for(steps, smaller) <= value_for(steps, larger) <= steps[steps.size - 1].value
+  claim is_at_most(value_for(steps, smaller), value_for(steps, larger))
+  claim is_at_most(value_for(steps, larger), steps.last()?.value)
 
   if steps.size > 1 { value_never_falls(steps[..steps.size - 1], smaller, larger) }
 }
