@@ -18,7 +18,6 @@ pub fn find_minimums(nodes: [Node]) -> List<Choice> {
   // Children come after their parent, so each node has heard from all of its own when it's reached.
   var minimums = List.filled(nodes.size, Choice.dropped)
   for index, node in reverse nodes {
-    invariant minimums.size == nodes.size
     invariant every other in 0..nodes.size {
       fullness(minimums[other]) <= fullness(minimum_of(nodes, other))
     }

@@ -37,6 +37,7 @@ pub fn solve(nodes: [Node], outline: Outline, minimums: [Choice], max_budget: In
   steps_from[nodes.size] = [Step { budget: 0, value: 0 }]
 
   for line in reverse 0..nodes.size {
+    // The tables that are still to be read are right.
     invariant is_table_for(nodes, outline, line, steps_from[line], max_budget)
     invariant every span in outline.spans {
       if span.start < line <= span.end {
@@ -52,9 +53,11 @@ pub fn solve(nodes: [Node], outline: Outline, minimums: [Choice], max_budget: In
       are_best_for(nodes, outline, done, decisions[done], max_budget)
     }
 
-    // No answer depends on these two, but memory does. Only the tables that will be read again are
-    // held, and there are at most log2(nodes.size + 1) + 1 of them.
+    // No answer depends on the next two, but memory does. Only the tables that will be read again
+    // are held.
     invariant are_all_needed(outline, line, steps_from)
+
+    // There are at most log2(nodes.size + 1) + 1 of them.
     invariant 2.power(count_held(steps_from)) <= 2 * (nodes.size + 1)
 
     index = outline.order[line]

@@ -58,9 +58,15 @@ pub fn combine(
   var steps = List<Step>(), decisions = List<Decision>(), budget = 0
   loop {
     invariant 0 <= budget <= max_budget
-    invariant keep.is_for(node, minimum, :kept, next) and keep.is_ready_for(budget)
-    invariant summarize.is_for(node, minimum, :summarized, after) and summarize.is_ready_for(budget)
-    invariant drop.is_for(node, minimum, :dropped, after) and drop.is_ready_for(budget)
+
+    // Each offer stands for one choice, and has kept up with the budget.
+    invariant keep.is_for(node, minimum, :kept, next)
+      and keep.is_ready_for(budget)
+      and summarize.is_for(node, minimum, :summarized, after)
+      and summarize.is_ready_for(budget)
+      and drop.is_for(node, minimum, :dropped, after)
+      and drop.is_ready_for(budget)
+
     invariant is_table(steps)
     invariant top_value(steps) <= max(top_value(next), top_value(after)) + node.most_worth()
     invariant every step in steps { step.budget < budget }
@@ -79,7 +85,6 @@ pub fn combine(
     best.consider(:kept, edit keep, budget)
 
     spec found = best.choice.map(_ => best.value)
-    prove budget <= best.until <= max_budget
     prove every b in budget..=best.until {
       is_best(node, minimum, next, after, b, best.choice else :dropped, found)
     }

@@ -41,40 +41,13 @@ spec fn is_passed_up(nodes: [Node], minimums: [Choice], index: Int) -> Bool {
     }
 }
 
-proof fn below_is_transitive(nodes: [Node], low: Int, middle: Int, high: Int) {
-  require is_tree(nodes), 0 <= low < nodes.size, 0 <= middle < nodes.size
-  require is_below(nodes, low, middle), is_below(nodes, middle, high)
-  claim is_below(nodes, low, high)
-  decreases low
-
-  if nodes[low].parent is some(parent) and parent != middle {
-    below_is_transitive(nodes, parent, middle, high)
-  }
-}
-
 proof fn parent_needs_as_much(nodes: [Node], index: Int, parent: Int) {
   require is_tree(nodes), 0 <= index < nodes.size, nodes[index].parent == parent
   claim fullness(minimum_of(nodes, parent)) >= fullness(minimum_of(nodes, index))
   claim if nodes[index].mark == :must_be_shown { minimum_of(nodes, parent) == :kept }
 
-  prove is_below(nodes, index, parent)
   prove every other in 0..nodes.size {
     if is_below(nodes, other, index) { is_below(nodes, other, parent) }
-  } by {
-    below_is_transitive(nodes, other, index, parent)
-  }
-}
-
-proof fn reaches_ancestor(nodes: [Node], minimums: [Choice], index: Int, ancestor: Int) {
-  require is_tree(nodes), minimums.size == nodes.size
-  require every other in 0..nodes.size { is_passed_up(nodes, minimums, other) }
-  require 0 <= index < nodes.size, 0 <= ancestor < nodes.size, is_below(nodes, index, ancestor)
-  claim fullness(minimums[ancestor]) >= fullness(minimums[index])
-  claim if nodes[index].mark == :must_be_shown { minimums[ancestor] == :kept }
-  decreases index
-
-  if nodes[index].parent is some(parent) and parent != ancestor {
-    reaches_ancestor(nodes, minimums, parent, ancestor)
   }
 }
 
@@ -88,8 +61,6 @@ proof fn passing_up_is_enough(nodes: [Node], minimums: [Choice], index: Int) {
       fullness(minimums[index]) >= fullness(minimums[other])
         and if nodes[other].mark == :must_be_shown { minimums[index] == :kept }
     }
-  } by {
-    reaches_ancestor(nodes, minimums, other, index)
   }
 }
 
@@ -164,8 +135,6 @@ proof fn marks_give_minimum(nodes: [Node], choices: [Choice], index: Int) {
 
   prove every other in 0..nodes.size {
     if is_below(nodes, other, index) and choices[other] != :dropped { choices[index] == :kept }
-  } by {
-    ancestors_are_kept(nodes, choices, other)
   }
 
   prove every other in 0..nodes.size {
@@ -190,14 +159,10 @@ proof fn minimums_give_mark(nodes: [Node], choices: [Choice], index: Int) {
   if nodes[index].parent is some(parent) {
     parent_needs_as_much(nodes, index, parent)
     minimums_give_mark(nodes, choices, parent)
-    prove is_below(nodes, index, parent)
-    prove every other in 0..nodes.size {
-      if is_below(nodes, parent, other) { is_below(nodes, index, other) }
-    }
   }
 }
 
-pub proof fn loss_follows_minimum(nodes: [Node], index: Int) {
+proof fn loss_follows_minimum(nodes: [Node], index: Int) {
   require is_tree(nodes), 0 <= index < nodes.size
 
   spec worst = min(0, min(nodes[index].worth(:kept), nodes[index].worth(:summarized)))

@@ -196,7 +196,6 @@ pub proof fn best_starts_at_least(nodes: [Node], outline: Outline, line: Int, bu
     best_starts_at_least(nodes, outline, end, budget - nodes[index].price(:summarized))
     best_starts_at_least(nodes, outline, end, budget)
     marks.skipping_is_cheapest(nodes, outline, index, line + 1)
-    marks.loss_follows_minimum(nodes, index)
     floor_has_room(nodes, outline, line, line + 1)
     floor_has_room(nodes, outline, line, end)
   }
@@ -208,7 +207,6 @@ proof fn table_starts_at_least(nodes: [Node], outline: Outline, steps: [Step], m
   claim steps.size > 0 and steps[0].budget == least_from(nodes, outline, 0)
 
   best_starts_at_least(nodes, outline, 0, least_from(nodes, outline, 0))
-  prove steps.size > 0
   best_starts_at_least(nodes, outline, 0, steps[0].budget)
   prove value_for(steps, steps[0].budget) is not none
 }
@@ -251,7 +249,6 @@ proof fn combining_finds_the_best(
     prove value_for(next, left) == best_from(nodes, outline, line + 1, left)
     rest = b - nodes[index].price(:summarized)
     prove value_for(after, rest) == best_from(nodes, outline, end, rest)
-    prove value_for(after, b) == best_from(nodes, outline, end, b)
   }
 }
 
