@@ -33,29 +33,78 @@ demo/main.stet is a longer example. To build and run it: `stet build demo/main.s
 
 ## The tree
 A tree is a list of nodes. Your own data stays with you, and results refer to it by index.
-- `parent` is the index of an earlier node. Leave it out for a root. There may be several roots, and a root is dropped like any other node if it doesn't fit.
+- `parent` is the index of an earlier node. Leave it out for a root. There may be several roots, and a root may be dropped like any other node, unless a mark needs it.
 - `cost` and `value` are the node's own, without its children's. A value may be negative, but a cost may not.
 - `summary` is optional. It replaces the node and everything below it, and still needs the node's parent.
+- `mark` is optional. It says that the node can't be cut: see [Marks](#marks).
 
 | Call | What it gives |
 |-|-|
-| `Plan(nodes, max_budget)` | The answers for every budget up to `max_budget`, or for all budgets if that's left out. It fails with a `TreeError` for a bad parent, a negative cost, or positive values that add up to more than an Int holds, taking the greater of each node's own and its summary's. |
-| `plan.trim(budget)` | The best trimmed tree: its `cost`, its `value`, its `parts` in the order of an outline, and `choices`, which says whether each node was `:kept`, `:summarized` or `:dropped`. It fails with `BeyondPlan` above `max_budget`. |
-| `plan.steps()` | Budget 0, and then each budget up to `max_budget` at which the best value rises, with that value. |
+| `Plan(nodes, max_budget)` | The answers for every budget up to `max_budget`, or for all budgets if that's left out. It fails with a `TreeError` for a bad parent, a negative cost, or positive values that add up to more than an Int holds, taking the greater of each node's own and its summary's. Marks add three more reasons, below. |
+| `plan.trim(budget)` | The best trimmed tree that meets every mark: its `cost`, its `value`, its `parts` in the order of an outline, and `choices`, which says whether each node was `:kept`, `:summarized` or `:dropped`. It fails with `BeyondPlan` above `max_budget`, and with `BudgetTooSmall` below the least budget. |
+| `plan.least_budget()` | The smallest cost of any trimmed tree that meets every mark, or 0 if there are no marks. |
+| `plan.steps()` | The least budget, and then each budget up to `max_budget` at which the best value rises, with that value. |
 | `plan.next_step(budget)` | The first of those steps above a budget, or none. |
 
 To draw the trimmed tree, list `parts` in order and indent each by its `depth`, as the example does. Siblings are in the order that they have in your list.
 
 A budget can't be negative, so check one that comes from outside with `Budget.of(number)`.
 
+## Marks
+A node may carry one mark, with or without a summary, and whatever its value. Every result meets every mark, even if that makes its value negative. A mark asks nothing of the node's children.
+
+| `mark` | What every result has |
+|-|-|
+| `:must_be_kept` | The node itself |
+| `:must_be_shown` | The node, or its own summary |
+| `:must_be_covered` | The node, its own summary, or the summary of one of its ancestors |
+
+This player has already bought Archery. Without the mark, 7 points would trade it for Magic.
+
+```stet
+import local/subtree { BudgetTooSmall, Node, Plan }
+
+fn main() {
+  skills = ["Basics", "Archery", "Magic"]
+  plan = Plan([
+    Node { cost: 2, value: 1 },
+    Node { parent: 0, cost: 3, value: 4, mark: :must_be_kept },
+    Node { parent: 0, cost: 5, value: 9 },
+  ])
+
+  for points in [4, 7, 10] {
+    trimmed = plan.trim(points) catch BudgetTooSmall(error) {
+      Console.print("{points} points: you need at least {error.least_budget}")
+      continue
+    }
+
+    Console.print("{points} points: {trimmed.parts.map(part => skills[part.index]).join(", ")}")
+  }
+}
+```
+```text
+4 points: you need at least 5
+7 points: Basics, Archery
+10 points: Basics, Archery, Magic
+```
+
+If a tree has none of the faults above, `Plan` fails with the first of these `TreeError`s that applies:
+1. `:values_too_negative`, if the negative values of the marked nodes and their ancestors add up to less than an Int holds. Each node counts once, at the lesser of its own value and its summary's.
+2. `:least_budget_too_large`, if the least budget is more than an Int holds.
+3. `:max_budget_too_small(max_budget, least_budget)`, if the least budget is above `max_budget`.
+
 ## From Python
 `stet build --lib python -o dist/python` writes a wheel to install.
 ```python
-from stet_subtree import Node, Plan
+from stet_subtree import Mark, Node, Plan
 
 plan = Plan([Node(cost=4, value=1), Node(parent=0, cost=3, value=6)])
 print(plan.trim(10).value)  # 7
+
+plan = Plan([Node(cost=4, value=1), Node(parent=0, cost=2, value=-3, mark=Mark.must_be_kept)])
+print(plan.least_budget())  # 6
 ```
+A failure is raised as a `TreeError`, whose `name` says which it is, a `BeyondPlan` or a `BudgetTooSmall`. Budgets are its attributes, as in `error.least_budget`.
 
 ## Speed
 Planning combines tables of the best value per budget, from the leaves upward. It takes time in proportion to the number of nodes times the size of a table, and a tree may be of any depth. Each `trim` then takes about 20 ms for a million nodes. These are the slowest of the five shapes of random tree that bench/main.stet times:
@@ -75,23 +124,25 @@ Memory also grows with how often a node's best choice changes with the budget. A
 
 ## What's proved
 For every tree and every budget that a plan covers (subtree.stet and proved.stet, in the terms of core/rules.stet and core/trimming.stet):
+- Every result meets every mark.
 - A node is only kept or summarized if its parent is kept.
 - A summary never appears along with anything that it replaces.
 - The cost never exceeds the budget, and the stated cost and value are the real totals.
-- No other way to trim the tree within the budget is worth more, and no cheaper way is worth as much. Exact ties are settled as NOTES.md says.
+- No other trimming that meets the marks within the budget is worth more, and no cheaper one is worth as much. Exact ties are settled as NOTES.md says.
 - A larger budget never gives a lower value.
-- The steps start at budget 0. The rest are exactly the budgets up to `max_budget` at which the value rises, and trimming to one gives its value. `next_step` gives the first step above a budget.
+- Some trimming meets the marks within the least budget, and none does for less. Without marks, it's 0.
+- The steps start at the least budget. The rest are exactly the budgets up to `max_budget` at which the value rises, and trimming to one gives its value. `next_step` gives the first step above a budget.
 - A result is the same from one step until the next, and doesn't depend on `max_budget`.
 - `parts` has each kept or summarized node once, and nothing else.
 - A part's `depth` is the number of its node's ancestors. Its parent comes before it, and is the nearest earlier part that's less deep, so an indented list shows every node under its own parent. Siblings stay in their given order, and so do roots.
-- `Plan` and `trim` fail in just the cases above. The fault that a `TreeError` names is really there, and no earlier node has one. A `BeyondPlan` has the right numbers.
-- All four calls always end, and never panic or overflow, given enough memory.
+- `Plan` and `trim` fail in just the cases above, so a budget is only called too small if nothing within it meets the marks. The fault that a `TreeError` names is really there, no earlier node has one, and the refusals for marks come in the order above. Each budget that a failure gives is right.
+- All five calls always end, and never panic or overflow, given enough memory.
 
-Planning lets go of each table once it's done with it. From one node to the next it holds at most log2(nodes + 1) + 1 tables, which is 20 for a million nodes, whatever the tree's shape. That's proved as two invariants of the loop in core/search.stet. It's also proved that a plan keeps each node's choices in at most `max_budget / 32 + 1` entries, however often they change. These proofs count tables and entries, and not bytes.
+Planning lets go of each table once it's done with it. From one node to the next it holds at most log2(nodes + 1) + 1 tables, which is 20 for a million nodes, whatever the tree's shape and marks. That's proved as two invariants of the loop in core/search.stet. It's also proved that a plan keeps each node's choices in at most `max_budget / 32 + 1` entries, however often they change. These proofs count tables and entries, and not bytes.
 
 ## What isn't proved
-- Time, and memory in bytes, are only tested. test/memory.stet plans seven trees of 10,000 nodes with tables of up to 10,001 steps, and fails if one takes over 100 MB or 20 s. They take at most 32 MB and about 1 s today.
+- Time, and memory in bytes, are only tested. test/memory.stet plans 13 trees of about 10,000 nodes, six of them marked, with tables of up to 10,001 steps, and fails if one takes over 100 MB or 20 s. They take at most 32 MB and about 1 s today.
 - Also only tested: that a `max_budget` that's left out covers every budget, the wording of errors, and calls from Python.
 - That a budget isn't negative is checked at run time.
 
-As a check on the claims themselves, the tests compare results with a model that tries every way to trim a tree of up to 8 nodes, and draw the parts of trees of 300 nodes as a caller would.
+As a check on the claims themselves, the tests compare results with a model that tries every way to trim a tree of up to 8 nodes, with marks and without, and draw the parts of trees of 300 nodes as a caller would. From Python, they compare marked trees whose numbers are near an Int's limits with exact arithmetic.
