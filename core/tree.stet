@@ -70,7 +70,9 @@ pub TreeError is Shown {
         "the negative values of the marked nodes and their ancestors add up to less than "
           + "{Int.min_value()}"
       :least_budget_too_large => "the marks need a budget of more than {Int.max_value()}"
-      :max_budget_too_small(max_budget, least_budget) => "a max_budget of {max_budget} is below the least budget that meets the marks, {least_budget}"
+      :max_budget_too_small(max_budget, least_budget) =>
+        "a max_budget of {max_budget} is below the least budget that meets the marks, "
+          + "{least_budget}"
     }
   }
 }
