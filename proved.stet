@@ -1,6 +1,7 @@
 // Laws that compare several calls. This file is only here for its proofs.
 
-import ./core/rules
+import ./core/outline { Outline }
+import ./core/rules { wins_tie }
 import ./core/tree
 import ./subtree { Budget, Choice, Node, Plan }
 
@@ -49,10 +50,26 @@ pub proof fn max_budget_changes_no_result(
   prove if Plan.new(nodes, smaller) returns a
       and Plan.new(nodes, larger) returns b
       and budget >= a.least_budget() {
-    every index in 0..nodes.size {
-      a.trim(budget).choices[index] == b.trim(budget).choices[index]
+    a.trim(budget).choices == b.trim(budget).choices
+  } by {
+    if Plan.new(nodes, smaller) returns first and Plan.new(nodes, larger) returns second {
+      a_tie_has_one_winner(
+        nodes,
+        Outline.largest_last(nodes),
+        first.trim(budget).choices,
+        second.trim(budget).choices,
+      )
     }
   }
+}
+
+proof fn a_tie_has_one_winner(nodes: [Node], outline: Outline, a: [Choice], b: [Choice]) {
+  require outline.fits(nodes), a.size == nodes.size, b.size == nodes.size
+  require wins_tie(outline.order, a, b), wins_tie(outline.order, b, a)
+  claim a == b
+
+  prove outline.order.find_where(index => a[index] != b[index]) is none
+  prove every index in 0..nodes.size { a[outline.order[outline.spans[index].start]] == b[index] }
 }
 
 pub proof fn the_steps_run_from_least_to_max_budget(plan: Plan) {
