@@ -69,7 +69,6 @@ proof fn a_tie_has_one_winner(nodes: [Node], outline: Outline, a: [Choice], b: [
   claim a == b
 
   prove outline.order.find_where(index => a[index] != b[index]) is none
-  prove every index in 0..nodes.size { a[outline.order[outline.spans[index].start]] == b[index] }
 }
 
 pub proof fn the_steps_run_from_least_to_max_budget(plan: Plan) {
