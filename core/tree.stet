@@ -16,6 +16,8 @@ pub data Node {
   parent: Int? = none,
   summary: Summary? = none,
   mark: Mark? = none,
+  // No result has this node, anything below it, or a summary that stands in for it.
+  is_withheld: Bool = false,
 }
 
 // What becomes of a node. The nodes below a summarized one are dropped.

@@ -1,0 +1,28 @@
+// Works out what the withheld nodes rule out for each node, so that the search can take one node at
+// a time.
+
+import ./tree { Node, is_tree }
+
+// Nothing of a withheld branch may appear. A node above one may be kept, but not summarized.
+pub type Ban = nothing | summary | everything
+
+pub fn find_bans(nodes: [Node]) -> List<Ban> {
+  proved require is_tree(nodes)
+
+  // Banning the top of a branch would keep the rest out of a result. Banning all of it also keeps
+  // the search from growing tables for it.
+  var bans = List.filled(nodes.size, Ban.nothing)
+  for index, node in nodes {
+    if node.is_withheld or (node.parent is some(parent) and bans[parent] == :everything) {
+      bans[index] = :everything
+    }
+  }
+
+  for index, node in reverse nodes {
+    if bans[index] != :nothing and node.parent is some(parent) and bans[parent] == :nothing {
+      bans[parent] = :summary
+    }
+  }
+
+  bans
+}
