@@ -3,6 +3,7 @@
 
 pub module
 
+import ./core/bans { check_marks, find_bans }
 import ./core/marks
 import ./core/optimality { nothing_is_better, nothing_is_cheaper, ties_go_to_the_fuller }
 import ./core/outline { Outline }
@@ -94,6 +95,8 @@ export fn Plan.new(nodes: [Node], max_budget: Budget = Int.max_value()) -> Plan 
   tree.check(nodes)
   minimums = marks.find_minimums(nodes)
   marks.check_values(nodes, minimums)
+  bans = find_bans(nodes)
+  check_marks(nodes, bans)
 
   outline = Outline.largest_last(nodes)
   proof nothing_is_cheaper(nodes, outline)

@@ -1,7 +1,7 @@
 // Works out what the withheld nodes rule out for each node, so that the search can take one node at
 // a time.
 
-import ./tree { Node, is_tree }
+import ./tree { Node, TreeError, is_tree }
 
 // Nothing of a withheld branch may appear. A node above one may be kept, but not summarized.
 pub type Ban = nothing | summary | everything
@@ -25,4 +25,11 @@ pub fn find_bans(nodes: [Node]) -> List<Ban> {
   }
 
   bans
+}
+
+// No mark in a withheld branch can be met, since even a summary that would cover it is banned.
+pub fn check_marks(nodes: [Node], bans: [Ban]) fails TreeError {
+  for index, node in nodes {
+    if node.mark is not none and bans[index] == :everything { fail :marked_but_withheld(index) }
+  }
 }

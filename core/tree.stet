@@ -59,6 +59,7 @@ pub type TreeError =
   | values_too_large
   // Only a tree with marks gets these.
   | values_too_negative
+  | marked_but_withheld(Int)
   | least_budget_too_large
   | max_budget_too_small(max_budget: Int, least_budget: Int)
 
@@ -71,6 +72,7 @@ pub TreeError is Shown {
       :values_too_negative =>
         "the negative values of the marked nodes and their ancestors add up to less than "
           + "{Int.min_value()}"
+      :marked_but_withheld(index) => "node {index} has a mark, but it or an ancestor is withheld"
       :least_budget_too_large => "the marks need a budget of more than {Int.max_value()}"
       :max_budget_too_small(max_budget, least_budget) =>
         "a max_budget of {max_budget} is below the least budget that meets the marks, "
@@ -102,7 +104,8 @@ pub spec fn TreeError.is_true_of(self, nodes: [Node]) -> Bool {
     :negative_cost(index) => nodes.get(index) is some(node) and not node.has_valid_costs()
     :values_too_large => not values_fit(nodes)
     // These aren't about a malformed tree. `Plan.new` claims what each of them means.
-    :values_too_negative | :least_budget_too_large | :max_budget_too_small(_, _) => false
+    :values_too_negative | :marked_but_withheld(_) => false
+    :least_budget_too_large | :max_budget_too_small(_, _) => false
   }
 }
 
