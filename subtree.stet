@@ -100,10 +100,11 @@ export fn Plan.new(nodes: [Node], max_budget: Budget = Int.max_value()) -> Plan 
 
   outline = Outline.largest_last(nodes)
   proof nothing_is_cheaper(nodes, outline)
-  least_budget = marks.find_least_budget(nodes, outline, minimums) else fail :least_budget_too_large
+  least_budget =
+    marks.find_least_budget(nodes, outline, minimums, bans) else fail :least_budget_too_large
   if max_budget < least_budget { fail :max_budget_too_small(max_budget, least_budget) }
 
-  solution = search.solve(nodes, outline, minimums, max_budget)
+  solution = search.solve(nodes, outline, minimums, bans, max_budget)
   Plan {
     nodes,
     max_budget,

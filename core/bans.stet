@@ -1,7 +1,10 @@
 // Works out what the withheld nodes rule out for each node, so that the search can take one node at
 // a time.
 
-import ./tree { Node, TreeError, is_tree }
+part proofs/bans
+
+import ./rules { is_below, is_in_withheld_branch }
+import ./tree { Choice, Node, TreeError, is_tree }
 
 // Nothing of a withheld branch may appear. A node above one may be kept, but not summarized.
 pub type Ban = nothing | summary | everything

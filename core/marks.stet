@@ -5,6 +5,7 @@
 
 part proofs/marks
 
+import ./bans { Ban }
 import ./outline { Outline }
 import ./rules {
   fullness, is_allowed, is_below, is_covered, is_needed, meets_mark, meets_marks, needed_loss,
@@ -65,7 +66,7 @@ pub fn check_values(nodes: [Node], minimums: [Choice]) fails TreeError {
 }
 
 // The smallest cost of meeting every mark, or none if that doesn't fit in an Int.
-pub fn find_least_budget(nodes: [Node], outline: Outline, minimums: [Choice]) -> Int? {
+pub fn find_least_budget(nodes: [Node], outline: Outline, minimums: [Choice], bans: [Ban]) -> Int? {
   proved require outline.fits(nodes), are_minimums(nodes, minimums)
   claim if result is some(found) {
     found == least_from(nodes, outline, 0)
@@ -85,7 +86,7 @@ pub fn find_least_budget(nodes: [Node], outline: Outline, minimums: [Choice]) ->
     node = nodes[index]
     after = least[outline.spans[index].end]
     var cheapest = node.cost + least[line + 1]
-    if minimums[index] != :kept and node.summary is some(summary) {
+    if minimums[index] != :kept and bans[index] == :nothing and node.summary is some(summary) {
       cheapest = min(cheapest, summary.cost + after)
     }
 

@@ -1,6 +1,7 @@
 // Proves that no way of trimming a tree is worth more than the search finds, that none costs less
 // than the least budget, and which way wins a tie. None of this is compiled.
 
+import ./bans { ban_of }
 import ./marks { least_from, minimum_of, minimums_stand_for_marks }
 import ./outline { Outline }
 import ./rules {
@@ -30,7 +31,7 @@ spec fn is_allowed_from(nodes: [Node], outline: Outline, choices: [Choice], line
     if outline.spans[index].start < line or is_cut_off {
       choices[index] == :dropped
     } else {
-      may_choose(node, minimum_of(nodes, index), choices[index])
+      may_choose(node, minimum_of(nodes, index), ban_of(nodes, index), choices[index])
     }
   }
 }

@@ -77,6 +77,15 @@ pub spec fn is_covered(nodes: [Node], choices: [Choice], index: Int) -> Bool {
   }
 }
 
+// It's a withheld node, or is below one.
+pub spec fn is_in_withheld_branch(nodes: [Node], index: Int) -> Bool {
+  require is_tree(nodes), 0 <= index < nodes.size
+
+  any top in 0..nodes.size {
+    nodes[top].is_withheld and (top == index or is_below(nodes, index, top))
+  }
+}
+
 pub spec fn can_meet_marks(nodes: [Node], budget: Int) -> Bool {
   any choices: List<Choice> {
     meets_marks(nodes, choices) and total_cost(nodes, choices) <= budget

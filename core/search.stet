@@ -7,6 +7,7 @@
 
 part proofs/search
 
+import ./bans { Ban, ban_of }
 import ./marks { least_from, minimum_of }
 import ./outline { Outline, as_much_follows }
 import ./rules { needed_loss }
@@ -23,7 +24,13 @@ pub data Solution {
   decisions: List<Decisions>,
 }
 
-pub fn solve(nodes: [Node], outline: Outline, minimums: [Choice], max_budget: Int) -> Solution {
+pub fn solve(
+  nodes: [Node],
+  outline: Outline,
+  minimums: [Choice],
+  bans: [Ban],
+  max_budget: Int,
+) -> Solution {
   proved require outline.has_largest_last(nodes), tree.values_fit(nodes), max_budget >= 0
   proved require marks.are_minimums(nodes, minimums), rules.negative_values_fit(nodes)
   proved require least_from(nodes, outline, 0) <= max_budget
@@ -65,7 +72,8 @@ pub fn solve(nodes: [Node], outline: Outline, minimums: [Choice], max_budget: In
     end = outline.spans[index].end
     proof ceiling_has_room(nodes, outline, line, line + 1)
     proof ceiling_has_room(nodes, outline, line, end)
-    combined = combine(node, minimums[index], steps_from[line + 1], steps_from[end], max_budget)
+    combined =
+      combine(node, minimums[index], bans[index], steps_from[line + 1], steps_from[end], max_budget)
     proof combining_finds_the_best(
       nodes,
       outline,

@@ -6,6 +6,7 @@
 
 part proofs/tables
 
+import ./bans { Ban }
 import ./rules { fullness }
 import ./tree { Choice, Node }
 
@@ -19,10 +20,11 @@ pub data Combined { steps: List<Step>, decisions: List<Decision> }
 
 // Makes the table for the part of an outline that begins with `node`. `next` is the table for what
 // follows the node itself, and `after` is the one for what follows its whole branch. No choice
-// that's less than `minimum` is made.
+// is made that's less than `minimum`, or that `ban` rules out.
 pub fn combine(
   node: Node,
   minimum: Choice,
+  ban: Ban,
   next: [Step],
   after: [Step],
   max_budget: Int,
@@ -38,6 +40,7 @@ pub fn combine(
     is_best(
       node,
       minimum,
+      ban,
       next,
       after,
       b,
@@ -46,9 +49,12 @@ pub fn combine(
     )
   }
 
-  var keep = Offer { cost: node.cost, value: node.value, rest: next }
-  var summarize = Offer {}, drop = Offer {}
-  if minimum != :kept and node.summary is some(summary) {
+  var keep = Offer {}, summarize = Offer {}, drop = Offer {}
+  if ban != :everything {
+    keep = Offer { cost: node.cost, value: node.value, rest: next }
+  }
+
+  if minimum != :kept and ban == :nothing and node.summary is some(summary) {
     summarize = Offer { cost: summary.cost, value: summary.value, rest: after }
   }
 
@@ -60,11 +66,11 @@ pub fn combine(
     invariant 0 <= budget <= max_budget
 
     // Each offer stands for one choice, and has kept up with the budget.
-    invariant keep.is_for(node, minimum, :kept, next)
+    invariant keep.is_for(node, minimum, ban, :kept, next)
       and keep.is_ready_for(budget)
-      and summarize.is_for(node, minimum, :summarized, after)
+      and summarize.is_for(node, minimum, ban, :summarized, after)
       and summarize.is_ready_for(budget)
-      and drop.is_for(node, minimum, :dropped, after)
+      and drop.is_for(node, minimum, ban, :dropped, after)
       and drop.is_ready_for(budget)
 
     invariant is_table(steps)
@@ -73,7 +79,7 @@ pub fn combine(
     invariant if budget == 0 { decisions.is_empty() } else { are_in_order(decisions) }
     invariant every decision in decisions { decision.budget < budget }
     invariant every b in 0..budget {
-      is_best(node, minimum, next, after, b, choice_for(decisions, b), value_for(steps, b))
+      is_best(node, minimum, ban, next, after, b, choice_for(decisions, b), value_for(steps, b))
     }
 
     decreases max_budget - budget
@@ -86,7 +92,7 @@ pub fn combine(
 
     spec found = best.choice.map(_ => best.value)
     prove every b in budget..=best.until {
-      is_best(node, minimum, next, after, b, best.choice else :dropped, found)
+      is_best(node, minimum, ban, next, after, b, best.choice else :dropped, found)
     }
 
     // The value can't fall, since the last choice can still be afforded.

@@ -1,4 +1,4 @@
-import subtree { Mark, Node, Plan, Summary, TreeError }
+import subtree { BudgetTooSmall, Choice, Mark, Node, Plan, Summary, TreeError, Trimmed }
 import ../core/samples { withholding }
 
 const largest = Int.max_value()
@@ -22,6 +22,79 @@ fn report_without(withheld: [Section]) -> List<Node> {
 fn marking(take nodes: List<Node>, section: Section, mark: Mark) -> List<Node> {
   nodes[Int(section)].mark = mark
   nodes
+}
+
+fn steps_of(plan: Plan) -> Text {
+  plan.steps().map(step => "{step.budget}:{step.value}").join(", ")
+}
+
+// The cost, the value and the choices.
+fn result_at(plan: Plan, budget: Int) -> (Int, Int, List<Choice>) {
+  trimmed = plan.trim(budget)
+  (trimmed.cost, trimmed.value, trimmed.choices)
+}
+
+test "nothing is withheld unless I say so" {
+  expect steps_of(Plan(report_without([])))
+    == "0:0, 2:3, 5:5, 6:7, 7:8, 8:11, 9:12, 10:20, 11:22, 12:23, 13:26, 15:29, 17:31"
+}
+
+test "a withheld branch is dropped, and its sibling may still be summarized" {
+  sections: List<Section> = [:salaries, :bonuses]
+  plan = Plan(report_without(sections.first_items(each(1, 2))))
+  expect steps_of(plan) == "0:0, 4:1, 5:3, 7:7, 9:9, 11:12, 13:14"
+  expect plan.trim(3).choices == List.filled(6, Choice.dropped)
+  expect result_at(plan, 11) == (11, 12, [:kept, :kept, :kept, :dropped, :dropped, :summarized])
+}
+
+test "the ancestors of a withheld node may be kept, but not summarized" {
+  plan = Plan(report_without([:bonuses]))
+  expect steps_of(plan) == "0:0, 4:1, 5:3, 7:7, 9:12, 10:14, 11:15, 12:18, 14:21, 16:23"
+  expect plan.trim(10).choices == [:kept, :summarized, :kept, :kept, :dropped, :dropped]
+}
+
+test "a branch with nothing withheld may be summarized" {
+  plan = Plan(report_without([:findings]))
+  expect steps_of(plan) == "0:0, 4:1, 5:5, 7:8, 9:12, 10:20, 12:23, 14:25"
+  expect plan.trim(5).choices == [:kept, :dropped, :summarized, :dropped, :dropped, :dropped]
+  expect result_at(plan, 20) == (14, 25, [:kept, :dropped, :kept, :kept, :kept, :kept])
+}
+
+test "a root may be withheld" {
+  plan = Plan(report_without([:report]))
+  expect steps_of(plan) == "0:0"
+  expect plan.next_step(0) is none
+  expect plan.trim(20)
+    == Trimmed { cost: 0, value: 0, choices: List.filled(6, Choice.dropped), parts: [] }
+}
+
+test "a free node that's withheld is dropped, but counts toward the size of its branch" {
+  root = Node { cost: 1, value: 1 }
+  plan = Plan([root, Node { parent: 0, cost: 0, value: 0, is_withheld: true }, root])
+  expect plan.trim(1).choices == [:dropped, :dropped, :kept]
+  expect plan.trim(2).choices == [:kept, :dropped, :kept]
+}
+
+test "a summary above a withheld node can't cover a marked one, so the least budget rises" {
+  expect Plan(marking(report_without([]), :hiring, :must_be_covered)).least_budget() == 2
+
+  nodes = marking(report_without([:salaries]), :hiring, :must_be_covered)
+  plan = Plan(nodes)
+  expect steps_of(plan) == "8:6, 9:8, 11:12, 13:14"
+  expect plan.trim(8).choices == [:kept, :dropped, :kept, :dropped, :dropped, :summarized]
+  expect plan.trim(7) fails BudgetTooSmall { budget: 7, least_budget: 8 }
+  expect Plan(nodes, 7) fails :max_budget_too_small(7, 8)
+}
+
+test "withholding can make the least budget too large for an Int" {
+  nodes: List<Node> = [
+    Node { cost: largest, value: 1, summary: Summary { cost: 3, value: 1 } },
+    Node { parent: 0, cost: 1, value: 1, mark: :must_be_covered },
+    Node { parent: 0, cost: 1, value: 1 },
+  ]
+
+  expect Plan(nodes).least_budget() == 3
+  expect Plan(withholding(nodes, [2])) fails :least_budget_too_large
 }
 
 test "a fault in a withheld branch is still refused" {

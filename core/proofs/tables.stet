@@ -42,8 +42,8 @@ pub spec fn is_at_most(a: Int?, b: Int?) -> Bool {
   if a is some(low) { b is some(high) and low <= high } else { true }
 }
 
-pub spec fn may_choose(node: Node, minimum: Choice, choice: Choice) -> Bool {
-  node.offers(choice) and fullness(choice) >= fullness(minimum)
+pub spec fn may_choose(node: Node, minimum: Choice, ban: Ban, choice: Choice) -> Bool {
+  node.offers(choice) and fullness(choice) >= fullness(minimum) and ban.allows(choice)
 }
 
 // What `value` comes to along with what's bought from `rest`, unless that's too low for an Int.
@@ -56,12 +56,13 @@ spec fn total_with(value: Int, rest: [Step], budget: Int) -> Int? {
 pub spec fn outcome(
   node: Node,
   minimum: Choice,
+  ban: Ban,
   next: [Step],
   after: [Step],
   budget: Int,
   choice: Choice,
 ) -> Int? {
-  if not may_choose(node, minimum, choice) { return none }
+  if not may_choose(node, minimum, ban, choice) { return none }
   total_with(
     node.worth(choice),
     if choice == :kept { next } else { after },
@@ -73,15 +74,16 @@ pub spec fn outcome(
 pub spec fn is_best(
   node: Node,
   minimum: Choice,
+  ban: Ban,
   next: [Step],
   after: [Step],
   budget: Int,
   choice: Choice,
   value: Int?,
 ) -> Bool {
-  kept = outcome(node, minimum, next, after, budget, :kept)
-  summarized = outcome(node, minimum, next, after, budget, :summarized)
-  dropped = outcome(node, minimum, next, after, budget, :dropped)
+  kept = outcome(node, minimum, ban, next, after, budget, :kept)
+  summarized = outcome(node, minimum, ban, next, after, budget, :summarized)
+  dropped = outcome(node, minimum, ban, next, after, budget, :dropped)
   is_at_most(kept, value)
     and is_at_most(summarized, value)
     and is_at_most(dropped, value)
@@ -92,8 +94,15 @@ pub spec fn is_best(
     })
 }
 
-spec fn Offer.is_for(self, node: Node, minimum: Choice, choice: Choice, rest: [Step]) -> Bool {
-  if not may_choose(node, minimum, choice) {
+spec fn Offer.is_for(
+  self,
+  node: Node,
+  minimum: Choice,
+  ban: Ban,
+  choice: Choice,
+  rest: [Step],
+) -> Bool {
+  if not may_choose(node, minimum, ban, choice) {
     return @cost == 0 and @value == 0 and @rest.is_empty()
   }
 
