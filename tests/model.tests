@@ -6,7 +6,7 @@ import ../core/samples { ancestors }
 
 pub data Way { choices: List<Choice>, cost: Int, value: Int }
 
-// Each way to trim the tree that meets every mark.
+// Each way to trim the tree that meets every mark, and gives away nothing that's withheld.
 pub fn all_ways(nodes: [Node]) -> List<Way> {
   var ways: List<Way> = [Way { choices: [], cost: 0, value: 0 }]
   for index, node in nodes {
@@ -27,7 +27,20 @@ pub fn all_ways(nodes: [Node]) -> List<Way> {
   }
 
   for index in 0..nodes.size { ways.retain(way => meets_mark(nodes, way.choices, index)) }
+  ways.retain(way => not gives_away(nodes, way.choices))
   ways
+}
+
+// It has a withheld node, something below one, or a summary that stands in for one.
+pub fn gives_away(nodes: [Node], choices: [Choice]) -> Bool {
+  for index, node in nodes {
+    above = ancestors(nodes, index)
+    is_secret = node.is_withheld or above.any(other => nodes[other].is_withheld)
+    if is_secret and choices[index] != :dropped { return true }
+    if node.is_withheld and above.any(other => choices[other] == :summarized) { return true }
+  }
+
+  false
 }
 
 pub fn meets_mark(nodes: [Node], choices: [Choice], index: Int) -> Bool {
@@ -42,7 +55,7 @@ pub fn meets_mark(nodes: [Node], choices: [Choice], index: Int) -> Bool {
 }
 
 pub fn least_budget(ways: [Way]) -> Int {
-  ways.map(way => way.cost).min() else panic("keeping everything meets every mark")
+  ways.map(way => way.cost).min() else panic("no way meets every mark")
 }
 
 fn Way.then(self, choice: Choice, cost: Int, value: Int) -> Way {
