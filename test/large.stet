@@ -31,6 +31,11 @@ fn with_last_marked(take nodes: List<Node>, mark: Mark) -> List<Node> {
   nodes
 }
 
+fn with_last_withheld(take nodes: List<Node>) -> List<Node> {
+  nodes[nodes.size - 1].is_withheld = true
+  nodes
+}
+
 fn main() {
   // The first 50 nodes are kept, and the next one's summary stands in for the rest.
   chain = List.filled_by(1_000_000, index => Node {
@@ -63,6 +68,13 @@ fn main() {
   // Walking up from each of these marks would take quadratic time.
   kept = chain.map(node => Node { ..node, mark: :must_be_kept })
   check("kept chain", kept, budget: 2_000_000, cost: 2_000_000, value: 3_000_000, parts: 1_000_000)
+
+  // Every summary would stand in for the last node.
+  check("withheld end", with_last_withheld(chain), budget: 101, cost: 100, value: 150, parts: 50)
+
+  // Walking up or down from each of these nodes would take quadratic time too.
+  withheld = free_chain.map(node => Node { ..node, is_withheld: true })
+  check("withheld chain", withheld, budget: Int.max_value(), cost: 0, value: 0, parts: 0)
 
   // The nodes worth 5,000 to 9,999 are kept. The size of the unit of cost doesn't matter.
   unit = 1_000_000_000_000

@@ -32,11 +32,27 @@ fn marked_tree(shape: Shape) -> List<Node> {
   nodes
 }
 
+// Only late nodes are withheld, so that even a chain has enough left to fill its tables.
+fn withheld_tree(shape: Shape) -> List<Node> {
+  var nodes = random_tree(shape, size)
+  for index in size / 2..size by 100 { nodes[index].is_withheld = true }
+  nodes
+}
+
+// If the root weren't withheld, the table would double with each of its children.
+fn withheld_doubling_tree() -> List<Node> {
+  children = List.filled_by(40, bit => Node { parent: 0, cost: 1 << bit, value: 1 << bit })
+  [Node { cost: 1, value: 1, is_withheld: true }] + children
+}
+
 fn main() {
   for shape in Shape.all { plan_within_limits(shape.name, random_tree(shape, size)) }
   for shape in Shape.all {
     plan_within_limits("marked {shape.name}", marked_tree(shape))
+    plan_within_limits("withheld {shape.name}", withheld_tree(shape))
   }
+
+  plan_within_limits("withheld doubling", withheld_doubling_tree(), Int.max_value())
 
   var flipping = flipping_tree()
   plan_within_limits("flipping", flipping)
