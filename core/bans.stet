@@ -3,7 +3,7 @@
 
 part proofs/bans
 
-import ./rules { is_below, is_in_withheld_branch }
+import ./rules { is_below, is_in_withheld_branch, withholds }
 import ./tree { Choice, Node, TreeError, is_tree }
 
 // Nothing of a withheld branch may appear. A node above one may be kept, but not summarized.
@@ -11,20 +11,43 @@ pub type Ban = nothing | summary | everything
 
 pub fn find_bans(nodes: [Node]) -> List<Ban> {
   proved require is_tree(nodes)
+  claim are_bans(nodes, result)
 
   // Banning the top of a branch would keep the rest out of a result. Banning all of it also keeps
   // the search from growing tables for it.
   var bans = List.filled(nodes.size, Ban.nothing)
   for index, node in nodes {
+    invariant every other in 0..nodes.size {
+      bans[other]
+        == if other < index and ban_of(nodes, other) == :everything {
+          Ban.everything
+        } else {
+          Ban.nothing
+        }
+    }
+
+    proof ban_passes_down(nodes, index)
     if node.is_withheld or (node.parent is some(parent) and bans[parent] == :everything) {
       bans[index] = :everything
     }
   }
 
   for index, node in reverse nodes {
+    invariant every other in 0..nodes.size {
+      bans[other] == ban_of(nodes, other)
+        or (bans[other] == :nothing and ban_of(nodes, other) == :summary)
+    }
+
+    invariant every done in index..nodes.size { is_passed_up(nodes, bans, done) }
+
+    proof ban_passes_up(nodes, index)
     if bans[index] != :nothing and node.parent is some(parent) and bans[parent] == :nothing {
       bans[parent] = :summary
     }
+  }
+
+  prove every index in 0..nodes.size { bans[index] == ban_of(nodes, index) } by {
+    passing_up_is_enough(nodes, bans, index)
   }
 
   bans
@@ -32,6 +55,12 @@ pub fn find_bans(nodes: [Node]) -> List<Ban> {
 
 // No mark in a withheld branch can be met, since even a summary that would cover it is banned.
 pub fn check_marks(nodes: [Node], bans: [Ban]) fails TreeError {
+  proved require are_bans(nodes, bans)
+  claim succeeds == rules.no_mark_is_withheld(nodes)
+  claim if fails TreeError(error) {
+    error is :marked_but_withheld(index) and rules.is_first_withheld_mark(nodes, index)
+  }
+
   for index, node in nodes {
     if node.mark is not none and bans[index] == :everything { fail :marked_but_withheld(index) }
   }

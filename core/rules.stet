@@ -86,6 +86,39 @@ pub spec fn is_in_withheld_branch(nodes: [Node], index: Int) -> Bool {
   }
 }
 
+// A withheld node is dropped, and so is everything below it. No ancestor of it is summarized.
+pub spec fn withholds(nodes: [Node], choices: [Choice]) -> Bool {
+  require is_tree(nodes), choices.size == nodes.size
+
+  every index in 0..nodes.size {
+    if nodes[index].is_withheld {
+      choices[index] == :dropped and every other in 0..nodes.size {
+        (if is_below(nodes, other, index) { choices[other] == :dropped })
+          and if is_below(nodes, index, other) { choices[other] != :summarized }
+      }
+    }
+  }
+}
+
+pub spec fn is_marked_but_withheld(nodes: [Node], index: Int) -> Bool {
+  require is_tree(nodes)
+
+  0 <= index < nodes.size and nodes[index].mark is not none and is_in_withheld_branch(nodes, index)
+}
+
+pub spec fn no_mark_is_withheld(nodes: [Node]) -> Bool {
+  require is_tree(nodes)
+
+  every index in 0..nodes.size { not is_marked_but_withheld(nodes, index) }
+}
+
+pub spec fn is_first_withheld_mark(nodes: [Node], index: Int) -> Bool {
+  require is_tree(nodes)
+
+  is_marked_but_withheld(nodes, index)
+    and every earlier in 0..index { not is_marked_but_withheld(nodes, earlier) }
+}
+
 pub spec fn can_meet_marks(nodes: [Node], budget: Int) -> Bool {
   any choices: List<Choice> {
     meets_marks(nodes, choices) and total_cost(nodes, choices) <= budget
