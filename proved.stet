@@ -91,3 +91,21 @@ pub proof fn only_marks_need_a_budget(nodes: List<Node>, max_budget: Budget) {
     and rules.total_cost(nodes, nothing) == 0
     and rules.total_value(nodes, nothing) == 0
 }
+
+// A caller draws the parts, so this is what a reader sees.
+pub proof fn no_part_gives_a_secret_away(plan: Plan, budget: Budget, secret: Int) {
+  require plan.least_budget() <= budget <= plan.max_budget
+  require 0 <= secret < plan.nodes.size, plan.nodes[secret].is_withheld
+  claim every part in plan.trim(budget).parts {
+    part.index != secret
+      and not rules.is_below(plan.nodes, part.index, secret)
+      and not (part.is_summary and rules.is_below(plan.nodes, secret, part.index))
+  }
+}
+
+// So the claims on `Plan` ask of such a tree just what its marks do.
+pub proof fn withholding_nothing_rules_nothing_out(nodes: [Node], choices: [Choice]) {
+  require tree.is_tree(nodes), every node in nodes { not node.is_withheld }
+  claim rules.is_acceptable(nodes, choices) == rules.meets_marks(nodes, choices)
+  claim rules.no_mark_is_withheld(nodes)
+}

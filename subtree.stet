@@ -8,8 +8,8 @@ import ./core/marks
 import ./core/optimality { nothing_is_better, nothing_is_cheaper, ties_go_to_the_fuller }
 import ./core/outline { Outline }
 import ./core/rules {
-  can_meet_marks, is_allowed, is_least_budget, meets_marks, negative_values_fit,
-  summaries_stand_alone, total_cost, total_value, wins_tie,
+  can_meet_marks, is_acceptable, is_allowed, is_least_budget, meets_marks, negative_values_fit,
+  no_mark_is_withheld, summaries_stand_alone, total_cost, total_value, wins_tie, withholds,
 }
 import ./core/search
 import ./core/stored { Decisions }
@@ -80,6 +80,8 @@ export fn Plan.new(nodes: [Node], max_budget: Budget = Int.max_value()) -> Plan 
       error.is_true_of(nodes) and error.is_first_in(nodes)
     } else if not negative_values_fit(nodes) {
       error == :values_too_negative
+    } else if not no_mark_is_withheld(nodes) {
+      error is :marked_but_withheld(index) and rules.is_first_withheld_mark(nodes, index)
     } else if not can_meet_marks(nodes, Int.max_value()) {
       error == :least_budget_too_large
     } else {
@@ -96,6 +98,7 @@ export fn Plan.new(nodes: [Node], max_budget: Budget = Int.max_value()) -> Plan 
   minimums = marks.find_minimums(nodes)
   marks.check_values(nodes, minimums)
   bans = find_bans(nodes)
+  proof optimality.withheld_marks_are_never_met(nodes)
   check_marks(nodes, bans)
 
   outline = Outline.largest_last(nodes)
@@ -116,7 +119,7 @@ export fn Plan.new(nodes: [Node], max_budget: Budget = Int.max_value()) -> Plan 
 }
 
 // The most valuable trimmed tree that meets every mark within a budget, and the cheapest one if
-// several are worth as much.
+// several are worth as much. Nothing that's withheld is in it, even by way of a summary.
 export fn Plan.trim(self, budget: Budget) -> Trimmed fails BeyondPlan | BudgetTooSmall {
   // Every budget that the plan covers gets an answer, unless nothing within it meets the marks.
   claim fails == (budget > @max_budget or not can_meet_marks(@nodes, budget))
@@ -137,6 +140,9 @@ export fn Plan.trim(self, budget: Budget) -> Trimmed fails BeyondPlan | BudgetTo
   // Every mark is met.
   claim if succeeds { meets_marks(@nodes, result.choices) }
 
+  // It has no withheld node, nothing below one, and no summary that stands in for one.
+  claim if succeeds { withholds(@nodes, result.choices) }
+
   // A summary never appears along with anything that it replaces.
   claim if succeeds { summaries_stand_alone(@nodes, result.choices) }
 
@@ -153,11 +159,10 @@ export fn Plan.trim(self, budget: Budget) -> Trimmed fails BeyondPlan | BudgetTo
   claim if succeeds { total_cost(@nodes, result.choices) == result.cost <= budget }
   claim if succeeds { total_value(@nodes, result.choices) == result.value }
 
-  // No other way to meet the marks within the budget is worth more, and no cheaper way is worth as
-  // much.
+  // No other acceptable way within the budget is worth more, and no cheaper way is worth as much.
   claim if succeeds {
     every other: List<Choice> {
-      if meets_marks(@nodes, other) and total_cost(@nodes, other) <= budget {
+      if is_acceptable(@nodes, other) and total_cost(@nodes, other) <= budget {
         total_value(@nodes, other) <= result.value
           and if total_cost(@nodes, other) < result.cost {
             total_value(@nodes, other) < result.value
@@ -170,7 +175,7 @@ export fn Plan.trim(self, budget: Budget) -> Trimmed fails BeyondPlan | BudgetTo
   // in the outline that has the largest branches last.
   claim if succeeds {
     every other: List<Choice> {
-      if meets_marks(@nodes, other)
+      if is_acceptable(@nodes, other)
           and total_cost(@nodes, other) == result.cost
           and total_value(@nodes, other) == result.value {
         wins_tie(@outline.order, result.choices, other)
@@ -192,7 +197,7 @@ export fn Plan.trim(self, budget: Budget) -> Trimmed fails BeyondPlan | BudgetTo
   // Anything above the last step that's covered would be spent for no gain.
   step = tables.step_at(@steps, budget)
   prove every other: List<Choice> {
-    if meets_marks(@nodes, other) and total_cost(@nodes, other) <= budget {
+    if is_acceptable(@nodes, other) and total_cost(@nodes, other) <= budget {
       total_cost(@nodes, other) >= 0
         and tables.is_at_most(
           total_value(@nodes, other),
@@ -208,7 +213,7 @@ export fn Plan.trim(self, budget: Budget) -> Trimmed fails BeyondPlan | BudgetTo
   // They can't cost less than the step, or a smaller budget would have bought its value.
   proof nothing_is_better(@nodes, @outline, choices, total_cost(@nodes, choices))
   prove every other: List<Choice> {
-    if meets_marks(@nodes, other)
+    if is_acceptable(@nodes, other)
         and total_cost(@nodes, other) == step.budget
         and total_value(@nodes, other) == step.value {
       wins_tie(@outline.order, choices, other)
@@ -222,7 +227,8 @@ export fn Plan.trim(self, budget: Budget) -> Trimmed fails BeyondPlan | BudgetTo
   Trimmed { cost: step.budget, value: step.value, choices, parts }
 }
 
-// The smallest cost of any trimmed tree that meets every mark. It's 0 if there are no marks.
+// The smallest cost of any trimmed tree that meets every mark and gives away nothing withheld.
+// It's 0 if there are no marks.
 export fn Plan.least_budget(self) -> Budget {
   claim is_least_budget(@nodes, result) and result <= @max_budget
   claim never panics

@@ -5,7 +5,7 @@
 
 part proofs/marks
 
-import ./bans { Ban }
+import ./bans { Ban, are_bans, ban_of }
 import ./outline { Outline }
 import ./rules {
   fullness, is_allowed, is_below, is_covered, is_needed, meets_mark, meets_marks, needed_loss,
@@ -65,9 +65,9 @@ pub fn check_values(nodes: [Node], minimums: [Choice]) fails TreeError {
   }
 }
 
-// The smallest cost of meeting every mark, or none if that doesn't fit in an Int.
+// The smallest cost of meeting every mark despite the bans, or none if that doesn't fit in an Int.
 pub fn find_least_budget(nodes: [Node], outline: Outline, minimums: [Choice], bans: [Ban]) -> Int? {
-  proved require outline.fits(nodes), are_minimums(nodes, minimums)
+  proved require outline.fits(nodes), are_minimums(nodes, minimums), are_bans(nodes, bans)
   claim if result is some(found) {
     found == least_from(nodes, outline, 0)
   } else {

@@ -1,26 +1,28 @@
 // Proves that no way of trimming a tree is worth more than the search finds, that none costs less
 // than the least budget, and which way wins a tie. None of this is compiled.
 
-import ./bans { ban_of }
+import ./bans { ban_of, bans_stand_for_withholding }
 import ./marks { least_from, minimum_of, minimums_stand_for_marks }
 import ./outline { Outline }
 import ./rules {
-  change_one, fullness, is_least_budget, meets_marks, total_cost, total_value, wins_tie,
+  change_one, fullness, is_acceptable, is_least_budget, no_mark_is_withheld, total_cost,
+  total_value, wins_tie,
 }
 import ./search { are_preferred, best_from, best_starts_at_least, best_with, preferred_from }
 import ./tables { is_at_most, may_choose }
 import ./tree { Choice, Node }
 
 pub proof fn nothing_is_better(nodes: [Node], outline: Outline, choices: [Choice], budget: Int) {
-  require outline.fits(nodes), meets_marks(nodes, choices), total_cost(nodes, choices) <= budget
+  require outline.fits(nodes), is_acceptable(nodes, choices), total_cost(nodes, choices) <= budget
   claim budget >= 0
     and is_at_most(total_value(nodes, choices), best_from(nodes, outline, 0, budget))
 
   minimums_stand_for_marks(nodes, choices)
+  bans_stand_for_withholding(nodes, choices)
   nothing_is_better_from(nodes, outline, choices, 0, budget)
 }
 
-// What's left of a way that meets the marks, once the nodes before `line` have been set aside.
+// What's left of an acceptable way, once the nodes before `line` have been set aside.
 spec fn is_allowed_from(nodes: [Node], outline: Outline, choices: [Choice], line: Int) -> Bool {
   require outline.fits(nodes)
 
@@ -73,11 +75,12 @@ pub proof fn ties_go_to_the_fuller(
   budget: Int,
 ) {
   require outline.fits(nodes), are_preferred(nodes, outline, chosen, budget)
-  require meets_marks(nodes, other), total_cost(nodes, other) <= budget
+  require is_acceptable(nodes, other), total_cost(nodes, other) <= budget
   require total_value(nodes, other) == best_from(nodes, outline, 0, budget)
   claim wins_tie(outline.order, chosen, other)
 
   minimums_stand_for_marks(nodes, other)
+  bans_stand_for_withholding(nodes, other)
   prove every at, index in outline.order {
     if every earlier in 0..at {
       chosen[outline.order[earlier]] == other[outline.order[earlier]]
@@ -128,12 +131,13 @@ proof fn ties_go_to_the_fuller_from(
 }
 
 pub proof fn nothing_is_cheaper(nodes: [Node], outline: Outline) {
-  require outline.fits(nodes)
+  require outline.fits(nodes), no_mark_is_withheld(nodes)
   claim is_least_budget(nodes, least_from(nodes, outline, 0))
 
   minimums_stand_for_marks(nodes, cheapest_from(nodes, outline, 0))
+  bans_stand_for_withholding(nodes, cheapest_from(nodes, outline, 0))
   prove every other: List<Choice> {
-    if meets_marks(nodes, other) { total_cost(nodes, other) >= least_from(nodes, outline, 0) }
+    if is_acceptable(nodes, other) { total_cost(nodes, other) >= least_from(nodes, outline, 0) }
   } by {
     nothing_is_better(nodes, outline, other, total_cost(nodes, other))
     best_starts_at_least(nodes, outline, 0, total_cost(nodes, other))
@@ -142,7 +146,7 @@ pub proof fn nothing_is_cheaper(nodes: [Node], outline: Outline) {
 
 // A way that shows that the least budget is enough.
 spec fn cheapest_from(nodes: [Node], outline: Outline, line: Int) -> [Choice] {
-  require outline.fits(nodes), 0 <= line <= nodes.size
+  require outline.fits(nodes), no_mark_is_withheld(nodes), 0 <= line <= nodes.size
   claim is_allowed_from(nodes, outline, result, line)
     and total_cost(nodes, result) == least_from(nodes, outline, line)
   decreases nodes.size - line
@@ -160,6 +164,19 @@ spec fn cheapest_from(nodes: [Node], outline: Outline, line: Int) -> [Choice] {
 
   rest =
     cheapest_from(nodes, outline, if choice == :kept { line + 1 } else { outline.spans[index].end })
+  proof marks.needed_nodes_may_be_kept(nodes, index)
   proof change_one(nodes, rest, index, choice)
   rest.with_item_at(index, choice)
+}
+
+// A mark in a withheld branch can't be met at any budget.
+pub proof fn withheld_marks_are_never_met(nodes: [Node]) {
+  require tree.is_tree(nodes)
+  claim every choices: List<Choice> {
+    if is_acceptable(nodes, choices) { no_mark_is_withheld(nodes) }
+  } by {
+    prove every index in 0..nodes.size { not rules.is_marked_but_withheld(nodes, index) } by {
+      bans.withholding_uncovers(nodes, choices, index)
+    }
+  }
 }

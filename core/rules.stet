@@ -100,6 +100,11 @@ pub spec fn withholds(nodes: [Node], choices: [Choice]) -> Bool {
   }
 }
 
+// One of the ways that a result is chosen from.
+pub spec fn is_acceptable(nodes: [Node], choices: [Choice]) -> Bool {
+  meets_marks(nodes, choices) and withholds(nodes, choices)
+}
+
 pub spec fn is_marked_but_withheld(nodes: [Node], index: Int) -> Bool {
   require is_tree(nodes)
 
@@ -119,9 +124,10 @@ pub spec fn is_first_withheld_mark(nodes: [Node], index: Int) -> Bool {
     and every earlier in 0..index { not is_marked_but_withheld(nodes, earlier) }
 }
 
+// The marks can be met within the budget, without giving away anything that's withheld.
 pub spec fn can_meet_marks(nodes: [Node], budget: Int) -> Bool {
   any choices: List<Choice> {
-    meets_marks(nodes, choices) and total_cost(nodes, choices) <= budget
+    is_acceptable(nodes, choices) and total_cost(nodes, choices) <= budget
   }
 }
 

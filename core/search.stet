@@ -7,10 +7,10 @@
 
 part proofs/search
 
-import ./bans { Ban, ban_of }
+import ./bans { Ban, are_bans, ban_of }
 import ./marks { least_from, minimum_of }
 import ./outline { Outline, as_much_follows }
-import ./rules { needed_loss }
+import ./rules { needed_loss, no_mark_is_withheld }
 import ./stored { Decisions }
 import ./tables {
   Combined, Step, choice_for, combine, is_at_most, is_best, is_table, may_choose, value_for,
@@ -33,6 +33,7 @@ pub fn solve(
 ) -> Solution {
   proved require outline.has_largest_last(nodes), tree.values_fit(nodes), max_budget >= 0
   proved require marks.are_minimums(nodes, minimums), rules.negative_values_fit(nodes)
+  proved require are_bans(nodes, bans), no_mark_is_withheld(nodes)
   proved require least_from(nodes, outline, 0) <= max_budget
   claim result.steps.size > 0 and result.steps[0].budget == least_from(nodes, outline, 0)
   claim is_table_for(nodes, outline, 0, result.steps, max_budget)

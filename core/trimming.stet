@@ -2,6 +2,7 @@
 
 part proofs/trimming
 
+import ./bans
 import ./marks { gets_its_minimum }
 import ./outline { Outline }
 import ./rules { depth_of, is_allowed, meets_marks, total_cost, total_value }
@@ -32,6 +33,7 @@ pub fn choose(
   proved require best_from(nodes, outline, 0, budget) is not none
   claim is_allowed(nodes, result)
   claim meets_marks(nodes, result)
+  claim rules.withholds(nodes, result)
   claim total_cost(nodes, result) <= budget
   claim total_value(nodes, result) == best_from(nodes, outline, 0, budget)
   claim are_preferred(nodes, outline, result, budget)
@@ -41,6 +43,7 @@ pub fn choose(
   while line < nodes.size {
     invariant 0 <= line <= nodes.size and 0 <= left <= budget
     invariant is_allowed(nodes, choices)
+    invariant bans.obeys_bans(nodes, choices)
     invariant every other, span in outline.spans {
       (if span.start >= line { choices[other] == :dropped })
         and if span.start < line < span.end { choices[other] == :kept }
@@ -68,6 +71,7 @@ pub fn choose(
   }
 
   proof marks.minimums_stand_for_marks(nodes, choices)
+  proof bans.bans_stand_for_withholding(nodes, choices)
   choices
 }
 

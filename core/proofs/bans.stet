@@ -83,3 +83,27 @@ pub proof fn bans_stand_for_withholding(nodes: [Node], choices: [Choice]) {
   require is_tree(nodes), choices.size == nodes.size
   claim withholds(nodes, choices) == obeys_bans(nodes, choices)
 }
+
+// Nothing in a withheld branch is covered, even by a summary from above the branch.
+pub proof fn withholding_uncovers(nodes: [Node], choices: [Choice], index: Int) {
+  require is_tree(nodes), choices.size == nodes.size, 0 <= index < nodes.size
+  require withholds(nodes, choices)
+  claim if is_in_withheld_branch(nodes, index) { not rules.is_covered(nodes, choices, index) }
+
+  bans_stand_for_withholding(nodes, choices)
+  ancestors_have_bans(nodes, index)
+}
+
+proof fn ancestors_have_bans(nodes: [Node], index: Int) {
+  require is_tree(nodes), 0 <= index < nodes.size
+  claim every other in 0..nodes.size {
+    if ban_of(nodes, index) != :nothing and is_below(nodes, index, other) {
+      ban_of(nodes, other) != :nothing
+    }
+  }
+
+  decreases index
+
+  ban_passes_up(nodes, index)
+  if nodes[index].parent is some(parent) { ancestors_have_bans(nodes, parent) }
+}

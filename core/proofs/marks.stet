@@ -169,6 +169,20 @@ proof fn loss_follows_minimum(nodes: [Node], index: Int) {
   claim needed_loss(nodes, index) == if minimum_of(nodes, index) == :dropped { 0 } else { worst }
 }
 
+// So the minimums and the bans leave each node at least one choice.
+pub proof fn needed_nodes_may_be_kept(nodes: [Node], index: Int) {
+  require is_tree(nodes), rules.no_mark_is_withheld(nodes), 0 <= index < nodes.size
+  claim minimum_of(nodes, index) == :dropped or ban_of(nodes, index) != :everything
+
+  prove every top in 0..nodes.size {
+    every other in 0..nodes.size {
+      if is_below(nodes, other, index) and is_below(nodes, index, top) {
+        is_below(nodes, other, top)
+      }
+    }
+  }
+}
+
 // The smallest cost of meeting the marks from this line on, if the ancestors of its node are kept.
 pub spec fn least_from(nodes: [Node], outline: Outline, line: Int) -> Int {
   require outline.fits(nodes), 0 <= line <= nodes.size
@@ -181,7 +195,7 @@ pub spec fn least_from(nodes: [Node], outline: Outline, line: Int) -> Int {
   after = least_from(nodes, outline, outline.spans[index].end)
   if minimum == :dropped { return after }
   kept = node.price(:kept) + least_from(nodes, outline, line + 1)
-  if minimum == :kept or node.summary is none { return kept }
+  if minimum == :kept or ban_of(nodes, index) != :nothing or node.summary is none { return kept }
   min(kept, node.price(:summarized) + after)
 }
 

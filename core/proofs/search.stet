@@ -181,7 +181,7 @@ proof fn floor_has_room(nodes: [Node], outline: Outline, line: Int, later: Int) 
 // There's a best value for just the budgets that can meet the marks. Only the nodes that the marks
 // need can pull it down, since any other may be dropped.
 pub proof fn best_starts_at_least(nodes: [Node], outline: Outline, line: Int, budget: Int) {
-  require outline.fits(nodes), 0 <= line <= nodes.size
+  require outline.fits(nodes), no_mark_is_withheld(nodes), 0 <= line <= nodes.size
 
   spec best = best_from(nodes, outline, line, budget)
   claim (best is not none) == (budget >= least_from(nodes, outline, line))
@@ -195,6 +195,7 @@ pub proof fn best_starts_at_least(nodes: [Node], outline: Outline, line: Int, bu
     best_starts_at_least(nodes, outline, line + 1, budget - nodes[index].price(:kept))
     best_starts_at_least(nodes, outline, end, budget - nodes[index].price(:summarized))
     best_starts_at_least(nodes, outline, end, budget)
+    marks.needed_nodes_may_be_kept(nodes, index)
     marks.skipping_is_cheapest(nodes, outline, index, line + 1)
     floor_has_room(nodes, outline, line, line + 1)
     floor_has_room(nodes, outline, line, end)
@@ -203,7 +204,7 @@ pub proof fn best_starts_at_least(nodes: [Node], outline: Outline, line: Int, bu
 
 proof fn table_starts_at_least(nodes: [Node], outline: Outline, steps: [Step], max_budget: Int) {
   require outline.fits(nodes), is_table_for(nodes, outline, 0, steps, max_budget)
-  require least_from(nodes, outline, 0) <= max_budget
+  require no_mark_is_withheld(nodes), least_from(nodes, outline, 0) <= max_budget
   claim steps.size > 0 and steps[0].budget == least_from(nodes, outline, 0)
 
   best_starts_at_least(nodes, outline, 0, least_from(nodes, outline, 0))
@@ -222,6 +223,7 @@ proof fn combining_finds_the_best(
   max_budget: Int,
 ) {
   require outline.fits(nodes), rules.negative_values_fit(nodes), 0 <= line < nodes.size
+  require no_mark_is_withheld(nodes)
 
   spec index = outline.order[line]
 
