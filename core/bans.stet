@@ -26,7 +26,6 @@ pub fn find_bans(nodes: [Node]) -> List<Ban> {
         }
     }
 
-    proof ban_passes_down(nodes, index)
     if node.is_withheld or (node.parent is some(parent) and bans[parent] == :everything) {
       bans[index] = :everything
     }

@@ -18,7 +18,6 @@ pub proof fn nothing_is_better(nodes: [Node], outline: Outline, choices: [Choice
     and is_at_most(total_value(nodes, choices), best_from(nodes, outline, 0, budget))
 
   minimums_stand_for_marks(nodes, choices)
-  bans_stand_for_withholding(nodes, choices)
   nothing_is_better_from(nodes, outline, choices, 0, budget)
 }
 
@@ -80,7 +79,6 @@ pub proof fn ties_go_to_the_fuller(
   claim wins_tie(outline.order, chosen, other)
 
   minimums_stand_for_marks(nodes, other)
-  bans_stand_for_withholding(nodes, other)
   prove every at, index in outline.order {
     if every earlier in 0..at {
       chosen[outline.order[earlier]] == other[outline.order[earlier]]

@@ -32,13 +32,6 @@ pub spec fn are_bans(nodes: [Node], bans: [Ban]) -> Bool {
     and every index in 0..nodes.size { bans[index] == ban_of(nodes, index) }
 }
 
-proof fn ban_passes_down(nodes: [Node], index: Int) {
-  require is_tree(nodes), 0 <= index < nodes.size
-  claim (ban_of(nodes, index) == :everything)
-    == (nodes[index].is_withheld
-      or (nodes[index].parent is some(parent) and ban_of(nodes, parent) == :everything))
-}
-
 proof fn ban_passes_up(nodes: [Node], index: Int) {
   require is_tree(nodes), 0 <= index < nodes.size
   claim if ban_of(nodes, index) != :nothing and nodes[index].parent is some(parent) {
@@ -90,7 +83,6 @@ pub proof fn withholding_uncovers(nodes: [Node], choices: [Choice], index: Int) 
   require withholds(nodes, choices)
   claim if is_in_withheld_branch(nodes, index) { not rules.is_covered(nodes, choices, index) }
 
-  bans_stand_for_withholding(nodes, choices)
   ancestors_have_bans(nodes, index)
 }
 
