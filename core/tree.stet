@@ -59,9 +59,9 @@ pub type TreeError =
   | values_too_large
   // Only a tree with marks gets these.
   | values_too_negative
-  | marked_but_withheld(Int)
   | least_budget_too_large
   | max_budget_too_small(max_budget: Int, least_budget: Int)
+  | marked_but_withheld(Int)
 
 pub TreeError is Shown {
   fn text(self) -> Text {
