@@ -37,12 +37,13 @@ A tree is a list of nodes. Your own data stays with you, and results refer to it
 - `cost` and `value` are the node's own, without its children's. A value may be negative, but a cost may not.
 - `summary` is optional. It replaces the node and everything below it, and still needs the node's parent.
 - `mark` is optional. It says that the node can't be cut: see [Marks](#marks).
+- `is_withheld` is optional. It says that the node mustn't be seen: see [Withholding](#withholding).
 
 | Call | What it gives |
 |-|-|
-| `Plan(nodes, max_budget)` | The answers for every budget up to `max_budget`, or for all budgets if that's left out. It fails with a `TreeError` for a bad parent, a negative cost, or positive values that add up to more than an Int holds, taking the greater of each node's own and its summary's. Marks add three more reasons, below. |
-| `plan.trim(budget)` | The best trimmed tree that meets every mark: its `cost`, its `value`, its `parts` in the order of an outline, and `choices`, which says whether each node was `:kept`, `:summarized` or `:dropped`. It fails with `BeyondPlan` above `max_budget`, and with `BudgetTooSmall` below the least budget. |
-| `plan.least_budget()` | The smallest cost of any trimmed tree that meets every mark, or 0 if there are no marks. |
+| `Plan(nodes, max_budget)` | The answers for every budget up to `max_budget`, or for all budgets if that's left out. It fails with a `TreeError` for a bad parent, a negative cost, or positive values that add up to more than an Int holds, taking the greater of each node's own and its summary's. Marks add four more reasons, below. |
+| `plan.trim(budget)` | The best trimmed tree that meets every mark and gives away nothing withheld: its `cost`, its `value`, its `parts` in the order of an outline, and `choices`, which says whether each node was `:kept`, `:summarized` or `:dropped`. It fails with `BeyondPlan` above `max_budget`, and with `BudgetTooSmall` below the least budget. |
+| `plan.least_budget()` | The smallest cost of any such trimmed tree, or 0 if there are no marks. |
 | `plan.steps()` | The least budget, and then each budget up to `max_budget` at which the best value rises, with that value. |
 | `plan.next_step(budget)` | The first of those steps above a budget, or none. |
 
@@ -90,8 +91,32 @@ fn main() {
 
 If a tree has none of the faults above, `Plan` fails with the first of these `TreeError`s that applies:
 1. `:values_too_negative`, if the negative values of the marked nodes and their ancestors add up to less than an Int holds. Each node counts once, at the lesser of its own value and its summary's.
-2. `:least_budget_too_large`, if the least budget is more than an Int holds.
-3. `:max_budget_too_small(max_budget, least_budget)`, if the least budget is above `max_budget`.
+2. `:marked_but_withheld(index)`, for the first marked node that's withheld, or is below one that is.
+3. `:least_budget_too_large`, if the least budget is more than an Int holds.
+4. `:max_budget_too_small(max_budget, least_budget)`, if the least budget is above `max_budget`.
+
+## Withholding
+Set `is_withheld` on a node that this reader mustn't see. At every budget it's dropped, along with everything below it. Its ancestors may be kept, but are never summarized, since a summary could give it away. Every node keeps its index. Other languages have the same field, which JavaScript spells `isWithheld`.
+
+```stet
+import local/subtree { Node, Plan, Summary }
+
+fn main() {
+  plan = Plan([
+    Node { cost: 2, value: 2, summary: Summary { cost: 1, value: 4 } },  // Staff
+    Node { parent: 0, cost: 3, value: 9, is_withheld: true },  // Salaries
+    Node { parent: 0, cost: 4, value: 5 },  // Hiring
+  ])
+
+  for budget in [1, 9] { Console.print("{budget}: {plan.trim(budget).choices}") }
+}
+```
+```text
+1: [dropped, dropped, dropped]
+9: [kept, dropped, kept]
+```
+
+A withheld branch is still checked for faults. No mark in one can be met, so `Plan` refuses that too: clear the mark if this reader can do without the node. Marks elsewhere are met as usual, but `:must_be_covered` may need a larger budget, with fewer summaries to choose from.
 
 ## From Python
 `stet build --lib python -o dist/python` writes a wheel to install.
@@ -103,6 +128,9 @@ print(plan.trim(10).value)  # 7
 
 plan = Plan([Node(cost=4, value=1), Node(parent=0, cost=2, value=-3, mark=Mark.must_be_kept)])
 print(plan.least_budget())  # 6
+
+plan = Plan([Node(cost=4, value=1), Node(parent=0, cost=3, value=6, is_withheld=True)])
+print(plan.trim(10).value)  # 1
 ```
 A failure is raised as a `TreeError`, whose `name` says which it is, a `BeyondPlan` or a `BudgetTooSmall`. Budgets are its attributes, as in `error.least_budget`.
 
@@ -125,24 +153,25 @@ Memory also grows with how often a node's best choice changes with the budget. A
 ## What's proved
 For every tree and every budget that a plan covers (subtree.stet and proved.stet, in the terms of core/rules.stet and core/trimming.stet):
 - Every result meets every mark.
+- No result has a withheld node, anything below one, or the summary of one or of its ancestors, in its `choices` or its `parts`. A trimming that keeps this rule and meets the marks is called *acceptable* below. With nothing withheld, that's any that meets the marks.
 - A node is only kept or summarized if its parent is kept.
 - A summary never appears along with anything that it replaces.
 - The cost never exceeds the budget, and the stated cost and value are the real totals.
-- No other trimming that meets the marks within the budget is worth more, and no cheaper one is worth as much. Exact ties are settled as NOTES.md says.
+- No other acceptable trimming within the budget is worth more, and no cheaper one is worth as much. Exact ties are settled as NOTES.md says.
 - A larger budget never gives a lower value.
-- Some trimming meets the marks within the least budget, and none does for less. Without marks, it's 0.
+- Some trimming within the least budget is acceptable, and no cheaper one is. Without marks, it's 0.
 - The steps start at the least budget. The rest are exactly the budgets up to `max_budget` at which the value rises, and trimming to one gives its value. `next_step` gives the first step above a budget.
 - A result is the same from one step until the next, and doesn't depend on `max_budget`.
 - `parts` has each kept or summarized node once, and nothing else.
 - A part's `depth` is the number of its node's ancestors. Its parent comes before it, and is the nearest earlier part that's less deep, so an indented list shows every node under its own parent. Siblings stay in their given order, and so do roots.
-- `Plan` and `trim` fail in just the cases above, so a budget is only called too small if nothing within it meets the marks. The fault that a `TreeError` names is really there, no earlier node has one, and the refusals for marks come in the order above. Each budget that a failure gives is right.
+- `Plan` and `trim` fail in just the cases above, so a budget is only called too small if nothing within it is acceptable. The fault that a `TreeError` names is really there, no earlier node has one, and the refusals for marks come in the order above. Each budget that a failure gives is right.
 - All five calls always end, and never panic or overflow, given enough memory.
 
-Planning lets go of each table once it's done with it. From one node to the next it holds at most log2(nodes + 1) + 1 tables, which is 20 for a million nodes, whatever the tree's shape and marks. That's proved as two invariants of the loop in core/search.stet. It's also proved that a plan keeps each node's choices in at most `max_budget / 32 + 1` entries, however often they change. These proofs count tables and entries, and not bytes.
+Planning lets go of each table once it's done with it. From one node to the next it holds at most log2(nodes + 1) + 1 tables, which is 20 for a million nodes, whatever the tree's shape and marks, and whatever is withheld. That's proved as two invariants of the loop in core/search.stet. It's also proved that a plan keeps each node's choices in at most `max_budget / 32 + 1` entries, however often they change. These proofs count tables and entries, and not bytes.
 
 ## What isn't proved
-- Time, and memory in bytes, are only tested. test/memory.stet plans 13 trees of about 10,000 nodes, six of them marked, with tables of up to 10,001 steps, and fails if one takes over 100 MB or 20 s. They take at most 32 MB and about 1 s today.
+- Time, and memory in bytes, are only tested. test/memory.stet plans 18 trees of about 10,000 nodes, six of them marked and five partly withheld, with tables of up to 10,001 steps, and fails if one takes over 100 MB or 20 s. They take at most 32 MB and about 1 s today. It also checks that no table grows for a withheld branch.
 - Also only tested: that a `max_budget` that's left out covers every budget, the wording of errors, and calls from Python.
 - That a budget isn't negative is checked at run time.
 
-As a check on the claims themselves, the tests compare results with a model that tries every way to trim a tree of up to 8 nodes, with marks and without, and draw the parts of trees of 300 nodes as a caller would. From Python, they compare marked trees whose numbers are near an Int's limits with exact arithmetic.
+As a check on the claims themselves, the tests compare results with a model that tries every way to trim a tree of up to 8 nodes, with and without marks and withheld nodes, and draw the parts of trees of 300 nodes as a caller would. From Python, they compare marked trees whose numbers are near an Int's limits with exact arithmetic.
