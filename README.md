@@ -151,27 +151,34 @@ Planning has no limit of its own on time or memory, and 24 such nodes take 700 M
 Memory also grows with how often a node's best choice changes with the budget. A plan keeps 9 bytes for each change, or about 2 bits for each budget if that's less. A tree built so that every choice flips at every step takes 32 MB at the second size above. With its costs and `max_budget` 1,000 times as large it takes 900 MB, so count costs in the coarsest unit that you can.
 
 ## What's proved
-For every tree and every budget that a plan covers (subtree.stet and proved.stet, in the terms of core/rules.stet and core/trimming.stet):
+These hold for every tree, and every budget that a plan covers. A trimming is called *acceptable* here if it keeps the first four rules.
 - Every result meets every mark.
-- No result has a withheld node, anything below one, or the summary of one or of its ancestors, in its `choices` or its `parts`. A trimming that keeps this rule and meets the marks is called *acceptable* below. With nothing withheld, that's any that meets the marks.
+- A withheld node is dropped, and so is everything below it. None of its ancestors is summarized.
 - A node is only kept or summarized if its parent is kept.
 - A summary never appears along with anything that it replaces.
 - The cost never exceeds the budget, and the stated cost and value are the real totals.
 - No other acceptable trimming within the budget is worth more, and no cheaper one is worth as much. Exact ties are settled as NOTES.md says.
 - A larger budget never gives a lower value.
-- Some trimming within the least budget is acceptable, and no cheaper one is. Without marks, it's 0.
+- The least budget is the cost of the cheapest acceptable trimming. Without marks, it's 0.
 - The steps start at the least budget. The rest are exactly the budgets up to `max_budget` at which the value rises, and trimming to one gives its value. `next_step` gives the first step above a budget.
 - A result is the same from one step until the next, and doesn't depend on `max_budget`.
 - `parts` has each kept or summarized node once, and nothing else.
-- A part's `depth` is the number of its node's ancestors. Its parent comes before it, and is the nearest earlier part that's less deep, so an indented list shows every node under its own parent. Siblings stay in their given order, and so do roots.
-- `Plan` and `trim` fail in just the cases above, so a budget is only called too small if nothing within it is acceptable. The fault that a `TreeError` names is really there, no earlier node has one, and the refusals for marks come in the order above. Each budget that a failure gives is right.
+- A part's `depth` is the number of its node's ancestors. Listed in order and indented by `depth`, every part is under its own parent. Siblings stay in their given order, and so do roots.
+- `Plan` and `trim` fail in just the cases listed in [The tree](#the-tree) and [Marks](#marks). A budget is only called too small if nothing within it is acceptable.
+- A `TreeError` names the tree's first fault or, if it has none, the first refusal in the list under Marks that applies. Each budget that a failure gives is right.
 - All five calls always end, and never panic or overflow, given enough memory.
 
-Planning lets go of each table once it's done with it. From one node to the next it holds at most log2(nodes + 1) + 1 tables, which is 20 for a million nodes, whatever the tree's shape and marks, and whatever is withheld. That's proved as two invariants of the loop in core/search.stet. It's also proved that a plan keeps each node's choices in at most `max_budget / 32 + 1` entries, however often they change. These proofs count tables and entries, and not bytes.
+Two bounds on memory are proved too. They count tables and entries, and not bytes:
+- From one node to the next, planning holds at most log2(nodes + 1) + 1 tables, which is 20 for a million nodes.
+- A plan keeps each node's choices in at most `max_budget / 32 + 1` entries, however often they change.
+
+The claims are in subtree.stet and proved.stet, in the terms of core/rules.stet and core/trimming.stet. The bound on tables is in core/search.stet.
 
 ## What isn't proved
 - Time, and memory in bytes, are only tested. test/memory.stet plans 18 trees of about 10,000 nodes, six of them marked and five partly withheld, with tables of up to 10,001 steps, and fails if one takes over 100 MB or 20 s. They take at most 32 MB and about 1 s today. It also checks that no table grows for a withheld branch.
-- Also only tested: that a `max_budget` that's left out covers every budget, the wording of errors, and calls from Python.
+- The proofs don't cover passing values to and from another language. Calls from Python are tested, and those from JavaScript, Rust and C aren't. JavaScript ignores a field that it doesn't know, so a node with `withheld: true` in place of `isWithheld: true` isn't withheld. It also throws `AnswerLost` for an answer with a number of 2^53 or more.
+- Withholding keeps a branch out of a result, but doesn't hide that it's there. `choices` has an entry for each of its nodes, and its size can decide a tie.
+- Also only tested: that a `max_budget` that's left out covers every budget, and the wording of errors.
 - That a budget isn't negative is checked at run time.
 
 As a check on the claims themselves, the tests compare results with a model that tries every way to trim a tree of up to 8 nodes, with and without marks and withheld nodes, and draw the parts of trees of 300 nodes as a caller would. From Python, they compare marked trees whose numbers are near an Int's limits with exact arithmetic.
