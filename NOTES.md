@@ -1,7 +1,7 @@
 # Notes
 
 ## Open questions about the spec
-- What should happen when a marked node is withheld, or is below a withheld one? The ticket on withholding doesn't mention marks, and no trimming can satisfy both, even for `:must_be_covered`. For now, planning refuses the tree and names that node, so that neither rule 4 nor rule 11 is broken. A caller who wants withholding to win can clear the mark.
+None.
 
 ## Rules that must always hold
 1. Nothing is kept or summarized unless its parent is kept.

@@ -120,5 +120,15 @@ test "a withheld mark is refused after faults and negative values, and before th
   expect Plan([dear, withheld], 0) fails :marked_but_withheld(1)
 }
 
+test "a mark below a withheld node is refused even if nothing fits in the budget" {
+  nodes: List<Node> = [
+    Node { cost: 1, value: 1 },
+    Node { parent: 0, cost: 1, value: 1, is_withheld: true },
+    Node { parent: 1, cost: 1, value: 1, mark: :must_be_covered },
+  ]
+
+  expect Plan(nodes, 0) fails :marked_but_withheld(2)
+}
+
 expect "{TreeError.marked_but_withheld(4)}"
   == "node 4 has a mark, but it or an ancestor is withheld"
