@@ -154,3 +154,19 @@ expect "{TreeError.max_budget_too_small(5, 12)}"
 
 expect "{BudgetTooSmall { budget: 11, least_budget: 12 }}"
   == "a budget of 11 is below the least budget that meets the marks, 12"
+
+test "a free child is kept as soon as what the marks leave can pay for its parent" {
+  nodes: List<Node> = [
+    required(Node { cost: 3, value: 2 }),
+    Node { cost: 10, value: 1 },
+    Node { parent: 1, cost: 0, value: 5 },
+    Node { parent: 1, cost: 1, value: 9 },
+  ]
+
+  expect steps_of(Plan(nodes, 12)) == [(3, 2)]
+  expect Plan(nodes, 12).trim(12).choices == [:kept, :dropped, :dropped, :dropped]
+  expect steps_of(Plan(nodes, 13)) == [(3, 2), (13, 8)]
+  expect Plan(nodes, 13).trim(13).choices == [:kept, :kept, :kept, :dropped]
+  expect steps_of(Plan(nodes, 14)) == [(3, 2), (13, 8), (14, 17)]
+  expect Plan(nodes, 14).trim(14).choices == [:kept, :kept, :kept, :kept]
+}
