@@ -15,6 +15,7 @@ None.
 9. A plan keeps about two bits at most for each node and budget, however often the best choices change.
 10. I'm told that a budget is too small only when nothing within it meets the marks and rule 11, and the least budget that I'm given is enough.
 11. No result has a withheld node, anything below it, or a summary that stands in for it, which is its own or an ancestor's.
+12. Budget that has to go on a node's ancestors, or on meeting marks elsewhere in the tree, adds nothing to the time or memory that planning spends on that node, whatever the order of siblings.
 
 ## Other rules
 - Between results of the same value and cost, keeping beats summarizing, which beats dropping, at the first node where they differ. For this, nodes count in the order of an outline, but with the largest branch among siblings last.

@@ -135,6 +135,20 @@ pub spec fn is_least_budget(nodes: [Node], budget: Int) -> Bool {
   can_meet_marks(nodes, budget) and not can_meet_marks(nodes, budget - 1)
 }
 
+// This much of the budget can be left for a node, once its ancestors have been paid for and every
+// mark is met. It doesn't depend on the order of siblings.
+pub spec fn is_spare(nodes: [Node], index: Int, budget: Int, amount: Int) -> Bool {
+  opaque
+
+  require 0 <= index < nodes.size
+
+  amount <= 0 or any choices: List<Choice> {
+    is_acceptable(nodes, choices)
+      and (if nodes[index].parent is some(parent) { choices[parent] == :kept })
+      and total_cost(nodes, choices) + amount <= budget
+  }
+}
+
 // It's a marked node, or an ancestor of one.
 pub spec fn is_needed(nodes: [Node], index: Int) -> Bool {
   require is_tree(nodes)

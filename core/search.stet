@@ -10,7 +10,7 @@ part proofs/search
 import ./bans { Ban, are_bans, ban_of }
 import ./marks { least_from, minimum_of }
 import ./outline { Outline, as_much_follows }
-import ./rules { needed_loss, no_mark_is_withheld }
+import ./rules { is_spare, needed_loss, no_mark_is_withheld }
 import ./stored { Decisions }
 import ./tables {
   Combined, Step, choice_for, combine, is_at_most, is_best, is_table, may_choose, value_for,
@@ -67,6 +67,12 @@ pub fn solve(
 
     // There are at most log2(nodes.size + 1) + 1 of them.
     invariant 2.power(count_held(steps_from)) <= 2 * (nodes.size + 1)
+
+    // Time depends on this one too. After its first step, a node's table has no more steps than
+    // there's budget to spare for that node.
+    invariant every at, other in outline.order {
+      is_spare(nodes, other, max_budget, steps_from[at].size - 1)
+    }
 
     index = outline.order[line]
     node = nodes[index]
