@@ -13,8 +13,8 @@ pub fn find_bans(nodes: [Node]) -> List<Ban> {
   proved require is_tree(nodes)
   claim are_bans(nodes, result)
 
-  // Banning the top of a branch would keep the rest out of a result. Banning all of it also keeps
-  // the search from growing tables for it.
+  // Banning the top of a branch would keep the rest out of a result. Banning all of it also shows
+  // which marks are in it.
   var bans = List.filled(nodes.size, Ban.nothing)
   for index, node in nodes {
     invariant every other in 0..nodes.size {

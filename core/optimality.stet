@@ -151,15 +151,7 @@ spec fn cheapest_from(nodes: [Node], outline: Outline, line: Int) -> [Choice] {
 
   if line == nodes.size { return nodes.map(_ => Choice.dropped) }
   index = outline.order[line]
-  choice: Choice = if minimum_of(nodes, index) == :dropped {
-    :dropped
-  } else if least_from(nodes, outline, line)
-      == nodes[index].cost + least_from(nodes, outline, line + 1) {
-    :kept
-  } else {
-    :summarized
-  }
-
+  choice = marks.cheapest_choice(nodes, outline, line)
   rest =
     cheapest_from(nodes, outline, if choice == :kept { line + 1 } else { outline.spans[index].end })
   proof marks.needed_nodes_may_be_kept(nodes, index)

@@ -8,6 +8,7 @@
 part proofs/search
 
 import ./bans { Ban, are_bans, ban_of }
+import ./limits { are_high_enough, can_reach, find_limits, is_passed_on, the_rest_is_spare }
 import ./marks { least_from, minimum_of }
 import ./outline { Outline, as_much_follows }
 import ./rules { is_spare, needed_loss, no_mark_is_withheld }
@@ -40,16 +41,17 @@ pub fn solve(
   claim are_best(nodes, outline, result.decisions, max_budget)
   claim every for_line in result.decisions { for_line.size() <= max_budget / 32 + 1 }
 
+  limits = find_limits(nodes, outline, minimums, bans, max_budget)
   var decisions = List.filled(nodes.size, Decisions.listed([]))
   var steps_from = List.filled(nodes.size + 1, List<Step>())
   steps_from[nodes.size] = [Step { budget: 0, value: 0 }]
 
   for line in reverse 0..nodes.size {
     // The tables that are still to be read are right.
-    invariant is_table_for(nodes, outline, line, steps_from[line], max_budget)
+    invariant is_table_for(nodes, outline, line, steps_from[line], limits[line])
     invariant every span in outline.spans {
       if span.start < line <= span.end {
-        is_table_for(nodes, outline, span.end, steps_from[span.end], max_budget)
+        is_table_for(nodes, outline, span.end, steps_from[span.end], limits[span.end])
       }
     }
 
@@ -58,7 +60,7 @@ pub fn solve(
     }
 
     invariant every done in line..nodes.size {
-      are_best_for(nodes, outline, done, decisions[done], max_budget)
+      are_best_for(nodes, outline, done, decisions[done], limits[done])
     }
 
     // No answer depends on the next two, but memory does. Only the tables that will be read again
@@ -79,8 +81,14 @@ pub fn solve(
     end = outline.spans[index].end
     proof ceiling_has_room(nodes, outline, line, line + 1)
     proof ceiling_has_room(nodes, outline, line, end)
-    combined =
-      combine(node, minimums[index], bans[index], steps_from[line + 1], steps_from[end], max_budget)
+    combined = combine(
+      node,
+      minimums[index],
+      bans[index],
+      steps_from[line + 1],
+      steps_from[end],
+      limits[line],
+    )
     proof combining_finds_the_best(
       nodes,
       outline,
@@ -88,12 +96,13 @@ pub fn solve(
       steps_from[line + 1],
       steps_from[end],
       combined,
-      max_budget,
+      limits,
     )
-    prove is_table_for(nodes, outline, line, combined.steps, max_budget)
+    prove is_table_for(nodes, outline, line, combined.steps, limits[line])
+    proof table_is_within_spare(nodes, outline, line, combined.steps, max_budget, limits[line])
     steps_from[line] = take combined.steps
     decisions[line] = Decisions.of(combined.decisions)
-    prove are_best_for(nodes, outline, line, decisions[line], max_budget)
+    prove are_best_for(nodes, outline, line, decisions[line], limits[line])
 
     // Tables are large, so one is only kept while the branch of an ancestor ends at its line.
     // In an outline that has the largest branches last, those are few however deep the tree is.
@@ -104,5 +113,9 @@ pub fn solve(
   }
 
   proof table_starts_at_least(nodes, outline, steps_from[0], max_budget)
+  prove every budget in 0..=max_budget { lead_right(nodes, outline, decisions, 0, budget) } by {
+    limits_are_enough(nodes, outline, limits, decisions, 0, budget)
+  }
+
   Solution { steps: steps_from[0], decisions }
 }

@@ -6,7 +6,7 @@ import ./bans
 import ./marks { gets_its_minimum }
 import ./outline { Outline }
 import ./rules { depth_of, is_allowed, meets_marks, total_cost, total_value }
-import ./search { are_best, are_preferred, best_from, preferred_from }
+import ./search { are_best, are_preferred, best_from, lead_right, preferred_from }
 import ./stored { Decisions }
 import ./tree { Choice, Node }
 
@@ -50,6 +50,7 @@ pub fn choose(
     }
 
     invariant total_cost(nodes, choices) + left == budget
+    invariant lead_right(nodes, outline, decisions, line, left)
     invariant best_from(nodes, outline, line, left) is some(rest)
       and best_from(nodes, outline, 0, budget) == total_value(nodes, choices) + rest
 

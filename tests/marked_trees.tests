@@ -51,6 +51,19 @@ test "a tree too large for the model has its marks met at every step" (
   }
 }
 
+test "a plan with little to spare gives the same results as one with no limit" (
+  sketches: List<Sketch>,
+  markings: List<Marking>,
+  spare: u8,
+) {
+  nodes = marked_tree_of(sketches, markings.first_items(each(0, 2, 8)))
+  unlimited = Plan(nodes)
+  max_budget = unlimited.least_budget() + Int(spare) % 20
+  plan = Plan(nodes, max_budget)
+  expect plan.steps() == unlimited.steps().filter(step => step.budget <= max_budget)
+  for step in plan.steps() { expect plan.trim(step.budget) == unlimited.trim(step.budget) }
+}
+
 test "more points never take away a skill that's marked as bought" (
   sketches: List<Sketch>,
   limit: u8,

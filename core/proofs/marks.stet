@@ -199,6 +199,16 @@ pub spec fn least_from(nodes: [Node], outline: Outline, line: Int) -> Int {
   min(kept, node.price(:summarized) + after)
 }
 
+// What to do with this line's node, to spend no more than that.
+pub spec fn cheapest_choice(nodes: [Node], outline: Outline, line: Int) -> Choice {
+  require outline.fits(nodes), 0 <= line < nodes.size
+
+  index = outline.order[line]
+  if minimum_of(nodes, index) == :dropped { return :dropped }
+  kept = nodes[index].cost + least_from(nodes, outline, line + 1)
+  if least_from(nodes, outline, line) == kept { :kept } else { :summarized }
+}
+
 // No choice inside a branch makes what follows the branch any cheaper.
 pub proof fn skipping_is_cheapest(nodes: [Node], outline: Outline, index: Int, line: Int) {
   require outline.fits(nodes), 0 <= index < nodes.size

@@ -132,15 +132,67 @@ spec fn is_right_choice(
       and choice == preferred(nodes, outline, line, budget))
 }
 
+// From this line on, following the decisions makes the right choice for each node that's reached.
+pub spec fn lead_right(
+  nodes: [Node],
+  outline: Outline,
+  decisions: [Decisions],
+  line: Int,
+  budget: Int,
+) -> Bool {
+  require outline.fits(nodes), decisions.size == nodes.size, 0 <= line <= nodes.size
+  decreases nodes.size - line
+
+  if line == nodes.size or best_from(nodes, outline, line, budget) is none { return true }
+  if not decisions[line].is_valid() { return false }
+  index = outline.order[line]
+  choice = decisions[line].choice_for(budget)
+  following = if choice == :kept { line + 1 } else { outline.spans[index].end }
+  is_right_choice(nodes, outline, line, budget, choice)
+    and lead_right(nodes, outline, decisions, following, budget - nodes[index].price(choice))
+}
+
+// Trimming never asks a node about a budget above its line's limit.
+proof fn limits_are_enough(
+  nodes: [Node],
+  outline: Outline,
+  limits: [Int],
+  decisions: [Decisions],
+  line: Int,
+  budget: Int,
+) {
+  require outline.fits(nodes), limits.size == nodes.size + 1, decisions.size == nodes.size
+  require every at in 0..nodes.size { is_passed_on(nodes, outline, limits, at) }
+  require every at in 0..nodes.size { are_best_for(nodes, outline, at, decisions[at], limits[at]) }
+  require 0 <= line <= nodes.size, budget <= limits[line]
+  claim lead_right(nodes, outline, decisions, line, budget)
+  decreases nodes.size - line
+
+  if line < nodes.size and best_from(nodes, outline, line, budget) is not none {
+    index = outline.order[line]
+    choice = decisions[line].choice_for(budget)
+    following = if choice == :kept { line + 1 } else { outline.spans[index].end }
+    prove is_best_choice(nodes, outline, line, budget, choice)
+    limits_are_enough(
+      nodes,
+      outline,
+      limits,
+      decisions,
+      following,
+      budget - nodes[index].price(choice),
+    )
+  }
+}
+
 pub spec fn are_best(
   nodes: [Node],
   outline: Outline,
   decisions: [Decisions],
   max_budget: Int,
 ) -> Bool {
-  outline.fits(nodes) and decisions.size == nodes.size and every line in 0..nodes.size {
-    are_best_for(nodes, outline, line, decisions[line], max_budget)
-  }
+  outline.fits(nodes)
+    and decisions.size == nodes.size
+    and every budget in 0..=max_budget { lead_right(nodes, outline, decisions, 0, budget) }
 }
 
 // No table for this line can have a greater value.
@@ -212,6 +264,28 @@ proof fn table_starts_at_least(nodes: [Node], outline: Outline, steps: [Step], m
   prove value_for(steps, steps[0].budget) is not none
 }
 
+proof fn table_is_within_spare(
+  nodes: [Node],
+  outline: Outline,
+  line: Int,
+  steps: [Step],
+  max_budget: Int,
+  limit: Int,
+) {
+  require outline.fits(nodes), no_mark_is_withheld(nodes), 0 <= line < nodes.size
+  require is_table_for(nodes, outline, line, steps, limit),
+    can_reach(nodes, outline, line, max_budget, limit)
+  claim is_spare(nodes, outline.order[line], max_budget, steps.size - 1)
+
+  if steps.size > 0 {
+    best_starts_at_least(nodes, outline, line, steps[0].budget)
+    prove value_for(steps, steps[0].budget) is not none
+    tables.steps_are_apart(steps, steps.size - 1)
+  }
+
+  the_rest_is_spare(nodes, outline, line, max_budget, limit, steps.size - 1)
+}
+
 // Combining leaves out the totals that are too low for an Int, but the best is never among them.
 proof fn combining_finds_the_best(
   nodes: [Node],
@@ -220,16 +294,18 @@ proof fn combining_finds_the_best(
   next: [Step],
   after: [Step],
   combined: Combined,
-  max_budget: Int,
+  limits: [Int],
 ) {
   require outline.fits(nodes), rules.negative_values_fit(nodes), 0 <= line < nodes.size
   require no_mark_is_withheld(nodes)
+  require limits.size == nodes.size + 1, is_passed_on(nodes, outline, limits, line)
 
   spec index = outline.order[line]
+  spec end = outline.spans[index].end
 
-  require is_table_for(nodes, outline, line + 1, next, max_budget)
-  require is_table_for(nodes, outline, outline.spans[index].end, after, max_budget)
-  require every b in 0..=max_budget {
+  require is_table_for(nodes, outline, line + 1, next, limits[line + 1])
+  require is_table_for(nodes, outline, end, after, limits[end])
+  require every b in 0..=limits[line] {
     is_best(
       nodes[index],
       minimum_of(nodes, index),
@@ -242,16 +318,20 @@ proof fn combining_finds_the_best(
     )
   }
 
-  claim every b in 0..=max_budget {
+  claim every b in 0..=limits[line] {
     value_for(combined.steps, b) == best_from(nodes, outline, line, b)
       and is_right_choice(nodes, outline, line, b, choice_for(combined.decisions, b))
   } by {
     best_starts_at_least(nodes, outline, line, b)
-    end = outline.spans[index].end
     left = b - nodes[index].price(:kept)
-    prove value_for(next, left) == best_from(nodes, outline, line + 1, left)
+    prove if left <= limits[line + 1] {
+      value_for(next, left) == best_from(nodes, outline, line + 1, left)
+    }
+
     rest = b - nodes[index].price(:summarized)
-    prove value_for(after, rest) == best_from(nodes, outline, end, rest)
+    prove if rest <= limits[end] {
+      value_for(after, rest) == best_from(nodes, outline, end, rest)
+    }
   }
 }
 

@@ -123,3 +123,11 @@ proof fn value_never_falls(steps: [Step], smaller: Int, larger: Int) {
 
   if steps.size > 1 { value_never_falls(steps[..steps.size - 1], smaller, larger) }
 }
+
+pub proof fn steps_are_apart(steps: [Step], at: Int) {
+  require is_table(steps), 0 <= at < steps.size
+  claim steps[at].budget - steps[0].budget >= at
+  decreases at
+
+  if at > 0 { steps_are_apart(steps, at - 1) }
+}

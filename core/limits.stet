@@ -1,0 +1,54 @@
+// Works out the most budget that can be left when each line of an outline is reached, so that the
+// search makes no table for budgets that trimming never has there.
+//
+// Reaching a line takes keeping its node's ancestors, and meeting the marks before it. The marks
+// after it are paid for in its table, which starts at what they cost. So a table only spans the
+// budget that's to spare, whichever side of it the marks are on.
+
+part proofs/limits
+
+import ./bans { Ban, are_bans, ban_of }
+import ./marks { are_minimums, gets_its_minimum, least_from, minimum_of }
+import ./outline { Outline }
+import ./rules { is_allowed, is_spare, no_mark_is_withheld, total_cost }
+import ./tables { may_choose }
+import ./tree { Choice, Node }
+
+// Each line has a limit, and so does the outline's end. It's 0 for a line that's out of reach.
+pub fn find_limits(
+  nodes: [Node],
+  outline: Outline,
+  minimums: [Choice],
+  bans: [Ban],
+  max_budget: Int,
+) -> List<Int> {
+  proved require outline.fits(nodes), are_minimums(nodes, minimums), are_bans(nodes, bans)
+  proved require max_budget >= 0
+  claim are_high_enough(nodes, outline, result, max_budget)
+  claim every line, limit in result { can_reach(nodes, outline, line, max_budget, limit) }
+
+  // Each choice leads to a later line, so a line's limit is final by the time that it's read.
+  var limits = List.filled(nodes.size + 1, 0)
+  limits[0] = max_budget
+  proof the_start_is_reached(nodes, outline, max_budget)
+  for line, index in outline.order {
+    invariant limits.size == nodes.size + 1 and limits[0] == max_budget
+    invariant every limit in limits { 0 <= limit <= max_budget }
+    invariant every done in 0..line { is_passed_on(nodes, outline, limits, done) }
+    invariant every at, limit in limits { can_reach(nodes, outline, at, max_budget, limit) }
+
+    (node, minimum, ban) = (nodes[index], minimums[index], bans[index])
+    (limit, end) = (limits[line], outline.spans[index].end)
+    proof choosing_reaches(nodes, outline, line, max_budget, limit, :kept)
+    proof choosing_reaches(nodes, outline, line, max_budget, limit, :summarized)
+    proof choosing_reaches(nodes, outline, line, max_budget, limit, :dropped)
+    if ban != :everything { limits[line + 1] = max(limits[line + 1], limit - node.cost) }
+    if minimum != :kept and ban == :nothing and node.summary is some(summary) {
+      limits[end] = max(limits[end], limit - summary.cost)
+    }
+
+    if minimum == :dropped { limits[end] = max(limits[end], limit) }
+  }
+
+  limits
+}

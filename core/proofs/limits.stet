@@ -1,0 +1,184 @@
+// The terms and lemmas for the proofs in core/limits.stet. None of this is compiled.
+
+part of limits
+
+// Trimming starts within the first limit, and no choice can take it over a later one.
+pub spec fn are_high_enough(
+  nodes: [Node],
+  outline: Outline,
+  limits: [Int],
+  max_budget: Int,
+) -> Bool {
+  require outline.fits(nodes)
+
+  limits.size == nodes.size + 1
+    and limits[0] == max_budget
+    and (every limit in limits { 0 <= limit <= max_budget })
+    and every line in 0..nodes.size { is_passed_on(nodes, outline, limits, line) }
+}
+
+pub spec fn is_passed_on(nodes: [Node], outline: Outline, limits: [Int], line: Int) -> Bool {
+  require outline.fits(nodes), limits.size == nodes.size + 1, 0 <= line < nodes.size
+
+  index = outline.order[line]
+  (node, minimum, ban) = (nodes[index], minimum_of(nodes, index), ban_of(nodes, index))
+  end = outline.spans[index].end
+  (if may_choose(node, minimum, ban, :kept) {
+    limits[line] - node.price(:kept) <= limits[line + 1]
+  })
+    and (if may_choose(node, minimum, ban, :summarized) {
+      limits[line] - node.price(:summarized) <= limits[end]
+    })
+    and if may_choose(node, minimum, ban, :dropped) { limits[line] <= limits[end] }
+}
+
+// A trimming that has got as far as this line, and has broken no rule yet.
+pub spec fn is_done_until(nodes: [Node], outline: Outline, choices: [Choice], line: Int) -> Bool {
+  require outline.fits(nodes)
+
+  is_allowed(nodes, choices)
+    and bans.obeys_bans(nodes, choices)
+    and (every index, span in outline.spans {
+      (if span.start >= line { choices[index] == :dropped })
+        and if span.start < line < span.end { choices[index] == :kept }
+    })
+    and every index, span in outline.spans {
+      if span.start < line { gets_its_minimum(nodes, choices, index) }
+    }
+}
+
+// Unless `left` is nothing, some trimming gets to this line with that much of the budget.
+pub spec fn can_reach(nodes: [Node], outline: Outline, line: Int, budget: Int, left: Int) -> Bool {
+  opaque
+
+  require outline.fits(nodes)
+
+  left <= 0 or any choices: List<Choice> {
+    is_done_until(nodes, outline, choices, line) and total_cost(nodes, choices) + left <= budget
+  }
+}
+
+proof fn reaches_by(
+  nodes: [Node],
+  outline: Outline,
+  choices: [Choice],
+  line: Int,
+  budget: Int,
+  left: Int,
+) {
+  require outline.fits(nodes), is_done_until(nodes, outline, choices, line)
+  require total_cost(nodes, choices) + left <= budget
+  claim can_reach(nodes, outline, line, budget, left)
+}
+
+proof fn the_start_is_reached(nodes: [Node], outline: Outline, budget: Int) {
+  require outline.fits(nodes)
+  claim can_reach(nodes, outline, 0, budget, budget)
+
+  reaches_by(nodes, outline, nodes.map(_ => Choice.dropped), 0, budget, budget)
+}
+
+proof fn choosing_goes_on(
+  nodes: [Node],
+  outline: Outline,
+  choices: [Choice],
+  line: Int,
+  choice: Choice,
+) {
+  require outline.fits(nodes), 0 <= line < nodes.size, is_done_until(nodes, outline, choices, line)
+
+  spec index = outline.order[line]
+  spec following = if choice == :kept { line + 1 } else { outline.spans[index].end }
+  spec longer = choices.with_item_at(index, choice)
+
+  require may_choose(nodes[index], minimum_of(nodes, index), ban_of(nodes, index), choice)
+
+  claim is_done_until(nodes, outline, longer, following)
+  claim total_cost(nodes, longer) == total_cost(nodes, choices) + nodes[index].price(choice)
+
+  rules.change_one(nodes, choices, index, choice)
+}
+
+proof fn choosing_reaches(
+  nodes: [Node],
+  outline: Outline,
+  line: Int,
+  budget: Int,
+  left: Int,
+  choice: Choice,
+) {
+  require outline.fits(nodes), 0 <= line < nodes.size, can_reach(nodes, outline, line, budget, left)
+
+  spec index = outline.order[line]
+  spec following = if choice == :kept { line + 1 } else { outline.spans[index].end }
+  spec rest = left - nodes[index].price(choice)
+  claim if may_choose(nodes[index], minimum_of(nodes, index), ban_of(nodes, index), choice) {
+    can_reach(nodes, outline, following, budget, rest)
+  } by {
+    prove every choices: List<Choice> {
+      if is_done_until(nodes, outline, choices, line)
+          and total_cost(nodes, choices) + left <= budget {
+        can_reach(nodes, outline, following, budget, rest)
+      }
+    } by {
+      choosing_goes_on(nodes, outline, choices, line, choice)
+      reaches_by(nodes, outline, choices.with_item_at(index, choice), following, budget, rest)
+    }
+  }
+}
+
+// Finishes a trimming as cheaply as the marks allow.
+spec fn finished(nodes: [Node], outline: Outline, choices: [Choice], line: Int) -> [Choice] {
+  require outline.fits(nodes), no_mark_is_withheld(nodes), 0 <= line <= nodes.size
+  require is_done_until(nodes, outline, choices, line)
+  claim is_done_until(nodes, outline, result, nodes.size)
+  claim total_cost(nodes, result) == total_cost(nodes, choices) + least_from(nodes, outline, line)
+  claim every index, choice in choices {
+    if choice == :kept { result[index] == :kept }
+  }
+
+  decreases nodes.size - line
+
+  if line == nodes.size { return choices }
+  index = outline.order[line]
+  choice = marks.cheapest_choice(nodes, outline, line)
+  proof marks.needed_nodes_may_be_kept(nodes, index)
+  proof choosing_goes_on(nodes, outline, choices, line, choice)
+  following = if choice == :kept { line + 1 } else { outline.spans[index].end }
+  finished(nodes, outline, choices.with_item_at(index, choice), following)
+}
+
+proof fn spares_by(nodes: [Node], choices: [Choice], index: Int, budget: Int, amount: Int) {
+  require 0 <= index < nodes.size, rules.is_acceptable(nodes, choices)
+  require if nodes[index].parent is some(parent) { choices[parent] == :kept }
+  require total_cost(nodes, choices) + amount <= budget
+  claim is_spare(nodes, index, budget, amount)
+}
+
+// What's left at a line is to spare, but for what the marks from there on need.
+pub proof fn the_rest_is_spare(
+  nodes: [Node],
+  outline: Outline,
+  line: Int,
+  budget: Int,
+  left: Int,
+  amount: Int,
+) {
+  require outline.fits(nodes), no_mark_is_withheld(nodes), 0 <= line < nodes.size
+  require can_reach(nodes, outline, line, budget, left)
+  require amount <= max(0, left - least_from(nodes, outline, line))
+  claim is_spare(nodes, outline.order[line], budget, amount)
+
+  prove every choices: List<Choice> {
+    if amount > 0
+        and is_done_until(nodes, outline, choices, line)
+        and total_cost(nodes, choices) + left <= budget {
+      is_spare(nodes, outline.order[line], budget, amount)
+    }
+  } by {
+    whole = finished(nodes, outline, choices, line)
+    marks.minimums_stand_for_marks(nodes, whole)
+    bans.bans_stand_for_withholding(nodes, whole)
+    spares_by(nodes, whole, outline.order[line], budget, amount)
+  }
+}
