@@ -59,6 +59,14 @@ fn main() {
   flipping.push(Node { cost: 100, value: -1, mark: :must_be_kept })
   plan_within_limits("marked flipping", flipping)
 
+  // Wherever the budget has to go, the choices take as little room as they do without it.
+  dear = Node { cost: 1_000_000_000, value: 1 }
+  required = Node { ..dear, mark: :must_be_kept }
+  children = flipping_tree().map(node => Node { ..node, parent: 0 })
+  plan_within_limits("dear parent", [dear] + children, dear.cost + max_budget)
+  plan_within_limits("required first", [required] + flipping_tree(), dear.cost + max_budget)
+  plan_within_limits("required last", flipping_tree() + [required], dear.cost + max_budget)
+
   // These costs are too far apart for packing to hide a list of choices that's longer than it
   // needs to be.
   spread =
