@@ -12,7 +12,7 @@ None.
 6. The budgets that are listed are the least budget, and then exactly those at which a better result becomes possible.
 7. If I list the parts in order and indent each by its depth, every node is under its own parent, and siblings are in the order that I gave.
 8. Planning never holds a table for each node. It holds about log2(nodes) of them at most, whatever the tree's shape and marks, and whatever is withheld.
-9. A plan keeps about two bits at most for each node and budget, however often the best choices change.
+9. A plan keeps about two bits at most for each node and each unit of budget that's to spare for it, however often the best choices change.
 10. I'm told that a budget is too small only when nothing within it meets the marks and rule 11, and the least budget that I'm given is enough.
 11. No result has a withheld node, anything below it, or a summary that stands in for it, which is its own or an ancestor's.
 12. Budget that has to go on a node's ancestors, or on meeting marks elsewhere in the tree, adds nothing to the time or memory that planning spends on that node, whatever the order of siblings.

@@ -45,6 +45,8 @@ pub type Plan {
   claim @steps.size > 0 and is_least_budget(@nodes, @steps[0].budget)
   // However often a node's best choice changes with the budget, little is kept for it.
   claim every decisions in @decisions { decisions.size() <= @max_budget / 32 + 1 }
+  // Each entry after a node's first stands for 32 of the budget that's to spare for that node.
+  claim search.are_within_spare(@nodes, @outline, @decisions, @max_budget)
 
 // A plan was asked about a budget that it doesn't cover, where its answer might not be the best.
 pub data BeyondPlan { budget: Int, max_budget: Int }

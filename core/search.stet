@@ -25,6 +25,17 @@ pub data Solution {
   decisions: List<Decisions>,
 }
 
+pub spec fn are_within_spare(
+  nodes: [Node],
+  outline: Outline,
+  decisions: [Decisions],
+  max_budget: Int,
+) -> Bool {
+  outline.fits(nodes) and decisions.size == nodes.size and every line, index in outline.order {
+    is_spare(nodes, index, max_budget, 32 * (decisions[line].size() - 1))
+  }
+}
+
 pub fn solve(
   nodes: [Node],
   outline: Outline,
@@ -40,6 +51,7 @@ pub fn solve(
   claim is_table_for(nodes, outline, 0, result.steps, max_budget)
   claim are_best(nodes, outline, result.decisions, max_budget)
   claim every for_line in result.decisions { for_line.size() <= max_budget / 32 + 1 }
+  claim are_within_spare(nodes, outline, result.decisions, max_budget)
 
   limits = find_limits(nodes, outline, minimums, bans, max_budget)
   var decisions = List.filled(nodes.size, Decisions.listed([]))
