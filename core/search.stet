@@ -88,6 +88,10 @@ pub fn solve(
       is_spare(nodes, other, max_budget, steps_from[at].size - 1)
     }
 
+    invariant every at, other in outline.order {
+      is_spare(nodes, other, max_budget, 32 * (decisions[at].size() - 1))
+    }
+
     index = outline.order[line]
     node = nodes[index]
     end = outline.spans[index].end
@@ -111,9 +115,17 @@ pub fn solve(
       limits,
     )
     prove is_table_for(nodes, outline, line, combined.steps, limits[line])
-    proof table_is_within_spare(nodes, outline, line, combined.steps, max_budget, limits[line])
     steps_from[line] = take combined.steps
     decisions[line] = Decisions.of(combined.decisions)
+    proof sizes_are_within_spare(
+      nodes,
+      outline,
+      line,
+      steps_from[line],
+      decisions[line],
+      max_budget,
+      limits[line],
+    )
     prove are_best_for(nodes, outline, line, decisions[line], limits[line])
 
     // Tables are large, so one is only kept while the branch of an ancestor ends at its line.

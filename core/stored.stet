@@ -6,8 +6,8 @@ import ./tables { Decision, are_in_order, choice_for }
 import ./tree { Choice }
 
 // A choice that seldom changes is listed by its changes. One that changes often is packed into two
-// bits for each budget, up to its last change.
-pub type Decisions = listed(List<Decision>) | packed(List<Row>)
+// bits for each budget, from its first change, at `start`, to its last.
+pub type Decisions = listed(List<Decision>) | packed(start: Int, rows: List<Row>)
 
 pub fn Decisions.of(changes: [Decision]) -> Decisions {
   proved require are_in_order(changes)
@@ -16,10 +16,20 @@ pub fn Decisions.of(changes: [Decision]) -> Decisions {
     result.choice_for(budget) == choice_for(changes, budget)
   }
 
-  claim result.size() == min(changes.size, changes[changes.size - 1].budget / 32 + 1)
+  claim result.size()
+    == if changes.is_empty() {
+      0
+    } else {
+      min(changes.size, (changes[changes.size - 1].budget - changes[0].budget) / 32 + 1)
+    }
 
-  row_count = changes[changes.size - 1].budget / row_size + 1
-  if row_count < changes.size { :packed(pack(changes, row_count)) } else { :listed(changes) }
+  start = changes.first()?.budget else return :listed([])
+  row_count = (changes[changes.size - 1].budget - start) / row_size + 1
+  if row_count < changes.size {
+    :packed(start, pack(changes, start, row_count))
+  } else {
+    :listed(changes)
+  }
 }
 
 pub fn Decisions.choice_at(self, budget: Int) -> Choice {
@@ -28,15 +38,16 @@ pub fn Decisions.choice_at(self, budget: Int) -> Choice {
 
   match self {
     :listed(changes) => tables.choice_at(changes, budget)
-    :packed(rows) => unpack(rows, budget)
+    :packed(start, rows) => if budget < start { :dropped } else { unpack(rows, budget - start) }
   }
 }
 
-fn pack(changes: [Decision], row_count: Int) -> List<Row> {
-  proved require are_in_order(changes), row_count == changes[changes.size - 1].budget / row_size + 1
+fn pack(changes: [Decision], start: Int, row_count: Int) -> List<Row> {
+  proved require are_in_order(changes), changes.first()?.budget == start
+  proved require row_count == (changes[changes.size - 1].budget - start) / row_size + 1
   claim result.size == row_count
-  claim every budget in 0..=Int.max_value() {
-    unpack(result, budget) == choice_for(changes, budget)
+  claim every budget in start..=Int.max_value() {
+    unpack(result, budget - start) == choice_for(changes, budget)
   }
 
   var rows = List<Row>(), current = Choice.dropped
@@ -45,16 +56,17 @@ fn pack(changes: [Decision], row_count: Int) -> List<Row> {
     invariant if at == 0 {
       rows.is_empty()
     } else {
-      rows.size == changes[at - 1].budget / row_size + 1
+      rows.size == (changes[at - 1].budget - start) / row_size + 1
         and current == changes[at - 1].choice
-        and every budget in 0..=Int.max_value() {
-          unpack(rows, budget) == choice_for(changes[..at], budget)
+        and every budget in start..=Int.max_value() {
+          unpack(rows, budget - start) == choice_for(changes[..at], budget)
         }
     }
 
-    row = change.budget / row_size
+    offset = change.budget - start
+    row = offset / row_size
     rows.grow_to(row + 1, Row.filled(current))
-    rows[row].fill_from(change.budget % row_size, change.choice)
+    rows[row].fill_from(offset % row_size, change.choice)
     current = change.choice
   }
 
@@ -62,10 +74,10 @@ fn pack(changes: [Decision], row_count: Int) -> List<Row> {
 }
 
 // The last choice holds for every budget after it.
-fn unpack(rows: [Row], budget: Int) -> Choice {
-  proved require rows.size > 0, budget >= 0
+fn unpack(rows: [Row], offset: Int) -> Choice {
+  proved require rows.size > 0, offset >= 0
 
-  if rows.get(budget / row_size) is some(row) { return row.get(budget % row_size) }
+  if rows.get(offset / row_size) is some(row) { return row.get(offset % row_size) }
   rows[rows.size - 1].get(row_size - 1)
 }
 

@@ -13,7 +13,8 @@ import ./tree { Choice, Node }
 // `value` is the best that `budget` can buy, and no smaller budget buys as much.
 pub data Step { budget: Int, value: Int }
 
-// The best choice for a node, from this budget until that of its next decision.
+// The best choice for a node, from this budget until that of its next decision. A node's decisions
+// start where its table does, since trimming never has less than that.
 pub data Decision { budget: Int, choice: Choice }
 
 pub data Combined { steps: List<Step>, decisions: List<Decision> }
@@ -34,7 +35,10 @@ pub fn combine(
   claim is_table(result.steps)
     and top_value(result.steps) <= max(top_value(next), top_value(after)) + node.most_worth()
   claim are_in_order(result.decisions)
-  claim every decision in result.decisions { decision.budget <= max_budget }
+  claim every decision in result.decisions {
+    result.steps.size > 0 and result.steps[0].budget <= decision.budget <= max_budget
+  }
+
   claim every step in result.steps { step.budget <= max_budget }
   claim every b in 0..=max_budget {
     is_best(
@@ -76,8 +80,11 @@ pub fn combine(
     invariant is_table(steps)
     invariant top_value(steps) <= max(top_value(next), top_value(after)) + node.most_worth()
     invariant every step in steps { step.budget < budget }
-    invariant if budget == 0 { decisions.is_empty() } else { are_in_order(decisions) }
-    invariant every decision in decisions { decision.budget < budget }
+    invariant are_in_order(decisions)
+    invariant every decision in decisions {
+      steps.size > 0 and steps[0].budget <= decision.budget < budget
+    }
+
     invariant every b in 0..budget {
       is_best(node, minimum, ban, next, after, b, choice_for(decisions, b), value_for(steps, b))
     }
@@ -102,13 +109,10 @@ pub fn combine(
       value_never_falls(if earlier == :kept { next } else { after }, left - 1, left)
     }
 
-    if best.choice is not none and steps.last()?.value != best.value {
-      steps.push(Step { budget, value: best.value })
+    if best.choice is some(choice) {
+      if steps.last()?.value != best.value { steps.push(Step { budget, value: best.value }) }
+      if decisions.last()?.choice != choice { decisions.push(Decision { budget, choice }) }
     }
-
-    // Decisions start at budget 0, though one that's below the first step is never followed.
-    choice = best.choice else :dropped
-    if decisions.last()?.choice != choice { decisions.push(Decision { budget, choice }) }
 
     if best.until == max_budget { return Combined { steps, decisions } }
     budget = best.until + 1
@@ -171,5 +175,5 @@ pub fn choice_at(decisions: [Decision], budget: Int) -> Choice {
   claim result == choice_for(decisions, budget)
 
   at = decisions.partition_point(decision => decision.budget <= budget) - 1
-  decisions[at].choice
+  if at < 0 { :dropped } else { decisions[at].choice }
 }

@@ -5,7 +5,7 @@ part of stored
 pub spec fn Decisions.is_valid(self) -> Bool {
   match self {
     :listed(changes) => are_in_order(changes)
-    :packed(rows) => rows.size > 0
+    :packed(start, rows) => start >= 0 and rows.size > 0
   }
 }
 
@@ -14,7 +14,11 @@ pub spec fn Decisions.choice_for(self, budget: Int) -> Choice {
 
   match self {
     :listed(changes) => choice_for(changes, budget)
-    :packed(rows) => unpack(rows, min(budget, Int.max_value()))
+    :packed(start, rows) => if budget < start {
+      :dropped
+    } else {
+      unpack(rows, min(budget, Int.max_value()) - start)
+    }
   }
 }
 
@@ -22,6 +26,6 @@ pub spec fn Decisions.choice_for(self, budget: Int) -> Choice {
 pub spec fn Decisions.size(self) -> Int {
   match self {
     :listed(changes) => changes.size
-    :packed(rows) => rows.size
+    :packed(_, rows) => rows.size
   }
 }

@@ -13,7 +13,7 @@ pub spec fn is_table(steps: [Step]) -> Bool {
 pub spec fn top_value(steps: [Step]) -> Int { max(0, steps.last()?.value else 0) }
 
 pub spec fn are_in_order(decisions: [Decision]) -> Bool {
-  decisions.size > 0 and decisions[0].budget == 0 and every j in 0..decisions.size {
+  (every decision in decisions { decision.budget >= 0 }) and every j in 0..decisions.size {
     every i in 0..j { decisions[i].budget < decisions[j].budget }
   }
 }
