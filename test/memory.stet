@@ -45,6 +45,13 @@ fn withheld_doubling_tree() -> List<Node> {
   [Node { cost: 1, value: 1, is_withheld: true }] + children
 }
 
+// Most of a deep tree is out of any budget's reach, and gets no tables. Here all of it is in reach.
+fn free_spine_tree() -> List<Node> {
+  var nodes = random_tree(:comb, size)
+  for index in 1..size by 2 { nodes[index].cost = 0 }
+  nodes
+}
+
 fn main() {
   for shape in Shape.all { plan_within_limits(shape.name, random_tree(shape, size)) }
   for shape in Shape.all {
@@ -52,6 +59,7 @@ fn main() {
     plan_within_limits("withheld {shape.name}", withheld_tree(shape))
   }
 
+  plan_within_limits("free spine", free_spine_tree())
   plan_within_limits("withheld doubling", withheld_doubling_tree(), Int.max_value())
 
   var flipping = flipping_tree()
