@@ -1,6 +1,7 @@
 #!/usr/bin/env python3
 """Runs README.md's Stet and JavaScript examples, as a caller who copied them would."""
 
+import itertools
 import os
 import re
 import shutil
@@ -70,6 +71,20 @@ class ReadmeTest(unittest.TestCase):
     def test_a_misspelled_field_is_refused_in_json(self):
         code = self.example_with("Withholding", "stet", '{"cost":1,"value":1,"isWithheld":true}')
         self.assertRegex(run(code, "stet"), "^Refused: .*isWithheld")
+
+    def test_a_secret_is_withheld_or_refused_however_the_field_is_spelled(self):
+        spellings = ["is_withheld", "isWithheld", "withheld", "iswithheld", "IsWithheld", "hidden"]
+        for language, given, right in [
+            ("js", "withheld: true", "isWithheld"),
+            ("stet", '"isWithheld":true', "is_withheld"),
+        ]:
+            code = self.example_with("Withholding", language, given)
+            for build, spelling in itertools.product(BUILDS[language], spellings):
+                with self.subTest(build=build, spelling=spelling):
+                    self.assertRegex(
+                        run(code.replace(given, f'"{spelling}": true'), build),
+                        r"^\W*dropped\W*$" if spelling == right else f"^Refused: .*{spelling}",
+                    )
 
 
 if __name__ == "__main__":
