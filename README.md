@@ -118,6 +118,56 @@ fn main() {
 
 A withheld branch is still checked for faults. No mark in one can be met, so `Plan` refuses that too: clear the mark if this reader can do without the node. Marks elsewhere are met as usual, but `:must_be_covered` may need a larger budget, with fewer summaries to choose from.
 
+### A misspelled field can show a secret
+JavaScript and `json.decode` ignore a field that they don't know, since it may be your own data. A node whose field is misspelled is then **not withheld, and nothing tells you.** Python refuses an unknown field.
+
+**In JavaScript and Wasm,** only `isWithheld` works, and a node with `withheld: true` is kept. TypeScript only catches that in a literal, so check the names before you plan:
+
+```js
+import { Plan } from "stet-subtree";
+
+// Add the names of any fields of your own.
+const fields = new Set(["cost", "value", "parent", "summary", "mark", "isWithheld"]);
+
+const nodes = [{ cost: 1, value: 1, withheld: true }];
+const unknown = nodes.flatMap(Object.keys).find(name => !fields.has(name));
+if (unknown !== undefined) {
+  console.log(`Refused: a node has no field called ${unknown}`);
+} else {
+  const plan = new Plan(nodes);
+  try {
+    console.log(plan.trim(1).choices);
+  } finally {
+    plan.free();
+  }
+}
+```
+```text
+Refused: a node has no field called withheld
+```
+
+**In JSON that Stet reads,** only `is_withheld` works. `json.decode` skips JavaScript's `isWithheld`, and the node is kept. Read with `json.decode_strict`, which refuses any name that the type doesn't have, so put data of your own beside the nodes:
+
+```stet
+import json { Json }
+import local/subtree { Node, Plan }
+
+data Report is Json { nodes: List<Node> }
+
+fn main() {
+  text = `{"nodes":[{"cost":1,"value":1,"isWithheld":true}]}`
+  report = json.decode_strict<Report>(text) catch error {
+    Console.print("Refused: {error}")
+    return
+  }
+
+  Console.print("{Plan(report.nodes).trim(1).choices}")
+}
+```
+```text
+Refused: "nodes[0]": line 1: isWithheld isn't allowed here. Did you mean is_withheld?
+```
+
 ## From Python
 `stet build --lib python -o dist/python` writes a wheel to install.
 ```python
@@ -176,7 +226,7 @@ The claims are in subtree.stet and proved.stet, in the terms of core/rules.stet 
 
 ## What isn't proved
 - Time, and memory in bytes, are only tested. test/memory.stet plans 18 trees of about 10,000 nodes, six of them marked and five partly withheld, with tables of up to 10,001 steps, and fails if one takes over 100 MB or 20 s. They take at most 32 MB and about 1 s today. It also checks that no table grows for a withheld branch.
-- The proofs don't cover passing values to and from another language. Calls from Python are tested, and those from JavaScript, Rust and C aren't. JavaScript ignores a field that it doesn't know, so a node with `withheld: true` in place of `isWithheld: true` isn't withheld. It also throws `AnswerLost` for an answer with a number of 2^53 or more.
+- The proofs don't cover passing values to and from another language. Calls from Python are tested. From JavaScript and Wasm only this page's examples are, and calls from Rust and C aren't. Nothing in the package catches [a misspelled field](#a-misspelled-field-can-show-a-secret). JavaScript throws `AnswerLost` for an answer with a number of 2^53 or more.
 - Withholding keeps a branch out of a result, but doesn't hide that it's there. `choices` has an entry for each of its nodes, and its size can decide a tie.
 - Also only tested: that a `max_budget` that's left out covers every budget, and the wording of errors.
 - That a budget isn't negative is checked at run time.
