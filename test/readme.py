@@ -86,6 +86,11 @@ class ReadmeTest(unittest.TestCase):
                         r"^\W*dropped\W*$" if spelling == right else f"^Refused: .*{spelling}",
                     )
 
+    def test_a_loop_of_plans_stays_small_in_wasm(self):
+        code = self.example_with("From JavaScript", "js", "round < 5000")
+        kilobytes = run(code + "console.log(process.resourceUsage().maxRSS);", "wasm").split()[-1]
+        self.assertLess(int(kilobytes) * 1024, 100_000_000)
+
 
 if __name__ == "__main__":
     if NODE:
