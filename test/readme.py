@@ -80,10 +80,12 @@ class ReadmeTest(unittest.TestCase):
         ]:
             code = self.example_with("Withholding", language, given)
             for build, spelling in itertools.product(BUILDS[language], spellings):
+                # The JSON reader only quotes a name that's close to a real one.
+                name = "the name at column" if (build, spelling) == ("stet", "hidden") else spelling
                 with self.subTest(build=build, spelling=spelling):
                     self.assertRegex(
                         run(code.replace(given, f'"{spelling}": true'), build),
-                        r"^\W*dropped\W*$" if spelling == right else f"^Refused: .*{spelling}",
+                        r"^\W*dropped\W*$" if spelling == right else f"^Refused: .*{name}",
                     )
 
     def test_a_loop_of_plans_stays_small_in_wasm(self):
