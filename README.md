@@ -184,6 +184,36 @@ print(plan.trim(10).value)  # 1
 ```
 A failure is raised as a `TreeError`, whose `name` says which it is, a `BeyondPlan` or a `BudgetTooSmall`. Budgets are its attributes, as in `error.least_budget`.
 
+## From JavaScript
+`stet build --lib wasm -o dist/wasm` writes a package to install with `npm install ./dist/wasm`. `--lib js` gives the same calls in plain JavaScript, which is slower. Names are in camelCase.
+
+**In Wasm, free each plan when you're done with it.** Its memory is never collected while a loop is running, so without `free`, this one aborts at about 4,000 MB. With it, it takes about 60 MB. The plain build doesn't need `free`, but accepts it.
+
+```js
+import { Plan } from "stet-subtree";
+
+const chain = Array.from({ length: 10_000 }, (_, index) => (
+  { parent: index === 0 ? null : index - 1, cost: 1, value: 1 }
+));
+
+let total = 0;
+for (let round = 0; round < 5000; round++) {
+  const plan = new Plan(chain, 10);
+  try {
+    total += plan.trim(10).value;
+  } finally {
+    plan.free();
+  }
+}
+
+console.log(total);
+```
+```text
+50000
+```
+
+A plan has to be freed in C too, and so in Go, by `subtree_drop_Plan`. So does each trimmed tree there, by `subtree_drop_Trimmed`. Stet, Python and Rust free both for you.
+
 ## Speed
 Planning combines tables of the best value per budget, from the leaves upward. It takes time in proportion to the number of nodes times the size of a table, and a tree may be of any depth. Each `trim` then takes about 20 ms for a million nodes. These are the slowest of the five shapes of random tree that bench/main.stet times:
 
