@@ -215,20 +215,35 @@ console.log(total);
 A plan has to be freed in C too, and so in Go, by `subtree_drop_Plan`. So does each trimmed tree there, by `subtree_drop_Trimmed`. Stet, Python and Rust free both for you.
 
 ## Speed
-Planning combines tables of the best value per budget, from the leaves upward. It takes time in proportion to the number of nodes times the size of a table, and a tree may be of any depth. Each `trim` then takes about 20 ms for a million nodes. These are the slowest of the five shapes of random tree that bench/main.stet times:
+Planning combines tables of the best value per budget, from the leaves upward, and a tree may be of any depth. Each node takes time in proportion to the number of budgets at which the value rises in the tables that it combines.
+
+It only looks at those within the budget that's *to spare* for it, which is what's left of `max_budget` once its ancestors are kept and the marks are met as cheaply as they can be. So at worst, planning takes time in proportion to the number of nodes times the budget to spare. Budget that has to go on ancestors or marks adds no time or memory, whatever the order of siblings, and the nodes under one that can't fit take next to none.
+
+**A plan with few steps can still be slow,** since a table may be large and never be the best choice. With a `max_budget` of 100,000, 10,000 sections take 5 s even if their root's summary beats them all, so that there are two steps. Give the smallest `max_budget` that you need: with large, irregular costs and values and no limit, a table can double with each node.
+
+**Unless another language is named, times and memory here are for a native Stet program,** made by `stet build` and run on one core of an AMD EPYC server. These are the slowest of the five shapes of random tree that bench/main.stet times:
 
 | Nodes | `max_budget` | Planning | Memory |
 |-:|-:|-:|-:|
-| 1,000 | 10,000 | 0.07 s | 2 MB |
-| 10,000 | 10,000 | 0.8 s | 9 MB |
-| 10,000 | 100,000 | 8 s | 34 MB |
-| 1,000,000 | 1,000 | 9 s | 320 MB |
+| 1,000 | 10,000 | 0.1 s | 2 MB |
+| 10,000 | 10,000 | 1.1 s | 6 MB |
+| 10,000 | 100,000 | 10 s | 31 MB |
+| 1,000,000 | 1,000 | 11 s | 240 MB |
 
-A table only has the budgets at which the value rises, so at most `max_budget + 1` of them. Give the smallest `max_budget` that you need: with large, irregular costs and values and no limit, a table can double with each node.
+**Other languages can be much slower.** Plain JavaScript plans about 7 times as slowly, and a large `trim` can take 70 times as long where its result has to be copied out. These are for a tree like the last one above, and for a `trim` that keeps a million nodes, on the same machine:
+
+| Called from | Planning | `trim` |
+|-|-:|-:|
+| Stet or C | 11 s | 10 to 40 ms |
+| Python 3 | 12 s | 0.7 s |
+| Wasm, in Node 20 | 37 s | 0.1 to 0.7 s |
+| Plain JavaScript, in Node 20 | 71 s | 0.5 s |
+
+The largest plan took about twice the memory from Python and Wasm, and five times in plain JavaScript, counting the caller's nodes. Machines and engines differ, so time your own trees.
 
 Planning has no limit of its own on time or memory, and 24 such nodes take 700 MB. If the tree or the budget comes from outside, cap `max_budget`, or plan inside `tasks.isolated` with limits. In Python, `with stet_subtree.limits(memory=64 << 20):` makes such a call raise `TooLarge`.
 
-Memory also grows with how often a node's best choice changes with the budget. A plan keeps 9 bytes for each change, or about 2 bits for each budget if that's less. A tree built so that every choice flips at every step takes 32 MB at the second size above. With its costs and `max_budget` 1,000 times as large it takes 900 MB, so count costs in the coarsest unit that you can.
+Memory also grows with how often a node's best choice changes with the budget. A plan keeps 9 bytes for each change, or about 2 bits for each unit of budget to spare if that's less. A tree built so that every choice flips at every step takes 32 MB at the second size above. With its costs and `max_budget` 1,000 times as large it takes 900 MB, so count costs in the coarsest unit that you can.
 
 ## What's proved
 These hold for every tree, and every budget that a plan covers. A trimming is called *acceptable* here if it keeps the first four rules.
@@ -248,14 +263,15 @@ These hold for every tree, and every budget that a plan covers. A trimming is ca
 - A `TreeError` names the tree's first fault or, if it has none, the first refusal in the list under Marks that applies. Each budget that a failure gives is right.
 - All five calls always end, and never panic or overflow, given enough memory.
 
-Two bounds on memory are proved too. They count tables and entries, and not bytes:
+Three bounds on memory are proved too. They count tables and entries, and not bytes:
 - From one node to the next, planning holds at most log2(nodes + 1) + 1 tables, which is 20 for a million nodes.
-- A plan keeps each node's choices in at most `max_budget / 32 + 1` entries, however often they change.
+- A node's table has at most `spare + 1` steps, where `spare` is `max_budget` less the cost of the cheapest acceptable trimming that keeps the node's ancestors, or 0 if none fits.
+- A plan keeps each node's choices in at most `spare / 32 + 1` entries, however often they change.
 
-The claims are in subtree.stet and proved.stet, in the terms of core/rules.stet and core/trimming.stet. The bound on tables is in core/search.stet.
+The claims are in subtree.stet and proved.stet, in the terms of core/rules.stet and core/trimming.stet. The bounds on tables are in core/search.stet.
 
 ## What isn't proved
-- Time, and memory in bytes, are only tested. test/memory.stet plans 18 trees of about 10,000 nodes, six of them marked and five partly withheld, with tables of up to 10,001 steps, and fails if one takes over 100 MB or 20 s. They take at most 32 MB and about 1 s today. It also checks that no table grows for a withheld branch.
+- Time, and memory in bytes, are only tested. test/memory.stet plans 22 trees of about 10,000 nodes, eight of them marked and five partly withheld, with tables of up to 10,001 steps, and fails if one takes over 100 MB or 20 s. They take at most 32 MB and about 1 s today. It also checks that no table grows for a withheld branch. test/spare.stet plans 15 trees of up to about 40,000 nodes whose budget nearly all goes on marks or ancestors, and fails if one takes over 100 MB or 2 s.
 - The proofs don't cover passing values to and from another language. Calls from Python are tested. From JavaScript and Wasm only this page's examples are, and calls from Rust and C aren't. Nothing in the package catches [a misspelled field](#a-misspelled-field-can-show-a-secret). JavaScript throws `AnswerLost` for an answer with a number of 2^53 or more.
 - Withholding keeps a branch out of a result, but doesn't hide that it's there. `choices` has an entry for each of its nodes, and its size can decide a tie.
 - Also only tested: that a `max_budget` that's left out covers every budget, and the wording of errors.

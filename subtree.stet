@@ -66,8 +66,9 @@ pub BudgetTooSmall is Shown {
   }
 }
 
-// Its time grows with the number of nodes times the number of steps, so give a large tree the
-// largest budget that you'll ask about.
+// At worst, each node takes time in proportion to the budget that's left once its ancestors and the
+// marks are paid for. That can happen even if the plan has few steps, so give a large tree no more
+// than the largest budget that you'll ask about.
 export fn Plan.new(nodes: [Node], max_budget: Budget = Int.max_value()) -> Plan fails TreeError {
   spec is_well_formed = tree.is_tree(nodes) and tree.values_fit(nodes)
 
