@@ -80,6 +80,8 @@ pub fn combine(
     invariant is_table(steps)
     invariant top_value(steps) <= max(top_value(next), top_value(after)) + node.most_worth()
     invariant every step in steps { step.budget < budget }
+
+    // The decisions rise in budget, and none comes before the first step.
     invariant are_in_order(decisions)
     invariant every decision in decisions {
       steps.size > 0 and steps[0].budget <= decision.budget < budget

@@ -41,7 +41,10 @@ pub fn choose(
   var choices = List.filled(nodes.size, Choice.dropped)
   var left = budget, line = 0
   while line < nodes.size {
+    // Nothing is overspent.
     invariant 0 <= line <= nodes.size and 0 <= left <= budget
+
+    // The choices so far break no rule.
     invariant is_allowed(nodes, choices)
     invariant bans.obeys_bans(nodes, choices)
     invariant every other, span in outline.spans {

@@ -82,20 +82,4 @@ pub proof fn withholding_uncovers(nodes: [Node], choices: [Choice], index: Int) 
   require is_tree(nodes), choices.size == nodes.size, 0 <= index < nodes.size
   require withholds(nodes, choices)
   claim if is_in_withheld_branch(nodes, index) { not rules.is_covered(nodes, choices, index) }
-
-  ancestors_have_bans(nodes, index)
-}
-
-proof fn ancestors_have_bans(nodes: [Node], index: Int) {
-  require is_tree(nodes), 0 <= index < nodes.size
-  claim every other in 0..nodes.size {
-    if ban_of(nodes, index) != :nothing and is_below(nodes, index, other) {
-      ban_of(nodes, other) != :nothing
-    }
-  }
-
-  decreases index
-
-  ban_passes_up(nodes, index)
-  if nodes[index].parent is some(parent) { ancestors_have_bans(nodes, parent) }
 }

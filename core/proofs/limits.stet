@@ -122,7 +122,6 @@ proof fn choosing_reaches(
       }
     } by {
       choosing_goes_on(nodes, outline, choices, line, choice)
-      reaches_by(nodes, outline, choices.with_item_at(index, choice), following, budget, rest)
     }
   }
 }

@@ -172,7 +172,6 @@ proof fn limits_are_enough(
     index = outline.order[line]
     choice = decisions[line].choice_for(budget)
     following = if choice == :kept { line + 1 } else { outline.spans[index].end }
-    prove is_best_choice(nodes, outline, line, budget, choice)
     limits_are_enough(
       nodes,
       outline,
@@ -250,7 +249,6 @@ pub proof fn best_starts_at_least(nodes: [Node], outline: Outline, line: Int, bu
     marks.needed_nodes_may_be_kept(nodes, index)
     marks.skipping_is_cheapest(nodes, outline, index, line + 1)
     floor_has_room(nodes, outline, line, line + 1)
-    floor_has_room(nodes, outline, line, end)
   }
 }
 
