@@ -1,6 +1,6 @@
 // Tries marks on generated trees.
 
-import subtree { BudgetTooSmall, Node, Plan, Trimmed }
+import subtree { BudgetTooSmall, Node, Plan }
 import ../core/samples { Marking, Sketch, marked_tree_of, tree_of }
 import ./model
 
@@ -30,13 +30,7 @@ test "the trimmed tree is the model's, ties included" (
   nodes = marked_tree_of(sketches.first_items(8), markings.first_items(each(1, 2, 8)))
   plan = Plan(nodes)
   budget = plan.least_budget() + Int(spare) % 20
-  best = model.best_way(nodes, budget)
-  expect plan.trim(budget) == Trimmed {
-    cost: best.cost,
-    value: best.value,
-    choices: best.choices,
-    parts: model.parts(nodes, best.choices),
-  }
+  expect plan.trim(budget) == model.trim(nodes, budget)
 }
 
 test "a tree too large for the model has its marks met at every step" (

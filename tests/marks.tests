@@ -1,4 +1,5 @@
-import subtree { BeyondPlan, BudgetTooSmall, Choice, Mark, Node, Plan, Step, Summary, TreeError }
+import subtree { BeyondPlan, BudgetTooSmall, Mark, Node, Plan, Step, Summary, TreeError }
+import ./answers { result_at, steps_of }
 
 const largest = Int.max_value()
 const smallest = Int.min_value()
@@ -16,24 +17,16 @@ fn report(findings: Mark? = none, methods: Mark? = none, warning: Mark? = none) 
 
 fn required(node: Node) -> Node { Node { ..node, mark: :must_be_kept } }
 
-fn steps_of(plan: Plan) -> List<(Int, Int)> { plan.steps().map(step => (step.budget, step.value)) }
-
-// The cost, the value and the choices.
-fn result_at(plan: Plan, budget: Int) -> (Int, Int, List<Choice>) {
-  trimmed = plan.trim(budget)
-  (trimmed.cost, trimmed.value, trimmed.choices)
-}
-
 test "without marks, the least budget is 0" {
   plan = Plan(report())
   expect plan.least_budget() == 0 and Plan([]).least_budget() == 0
-  expect steps_of(plan) == [(0, 0), (2, 3), (7, 7), (8, 9), (12, 14)]
+  expect steps_of(plan) == "0:0, 2:3, 7:7, 8:9, 12:14"
 }
 
 test "a node that must be kept is, even at a loss" {
   plan = Plan(report(warning: :must_be_kept))
   expect plan.least_budget() == 12
-  expect steps_of(plan) == [(12, -4), (13, -2), (15, 2), (16, 4), (20, 9)]
+  expect steps_of(plan) == "12:-4, 13:-2, 15:2, 16:4, 20:9"
   expect result_at(plan, 14) == (13, -2, [:kept, :dropped, :summarized, :kept, :kept])
 }
 
@@ -45,21 +38,21 @@ test "below the least budget, trimming fails and the next step is the first" {
 
 test "a plan may cover just the least budget" {
   plan = Plan(report(warning: :must_be_kept), 12)
-  expect steps_of(plan) == [(12, -4)]
+  expect steps_of(plan) == "12:-4"
   expect plan.trim(13) fails BeyondPlan { budget: 13, max_budget: 12 }
 }
 
 test "a node that must be shown may be summarized" {
   plan = Plan(report(warning: :must_be_shown))
   expect plan.least_budget() == 7
-  expect steps_of(plan) == [(7, -3), (8, -1), (10, 3), (11, 5), (15, 10)]
+  expect steps_of(plan) == "7:-3, 8:-1, 10:3, 11:5, 15:10"
   expect plan.trim(7).choices == [:kept, :dropped, :dropped, :kept, :summarized]
 }
 
 test "a node that must be covered may be left to an ancestor's summary" {
   plan = Plan(report(warning: :must_be_covered))
   expect plan.least_budget() == 2
-  expect steps_of(plan) == [(2, 3), (11, 5), (12, 7), (15, 10), (16, 12)]
+  expect steps_of(plan) == "2:3, 11:5, 12:7, 15:10, 16:12"
   expect result_at(plan, 10) == (2, 3, [:summarized, :dropped, :dropped, :dropped, :dropped])
   expect plan.trim(12).choices == [:kept, :kept, :summarized, :summarized, :dropped]
   expect plan.trim(15).choices == [:kept, :kept, :kept, :kept, :summarized]
@@ -68,7 +61,7 @@ test "a node that must be covered may be left to an ancestor's summary" {
 test "a node that must be shown rules out the summaries above it" {
   plan = Plan(report(methods: :must_be_shown, warning: :must_be_covered))
   expect plan.least_budget() == 8
-  expect steps_of(plan) == [(8, -1), (9, 1), (11, 5), (12, 7), (15, 10), (16, 12)]
+  expect steps_of(plan) == "8:-1, 9:1, 11:5, 12:7, 15:10, 16:12"
   expect plan.trim(8).choices == [:kept, :dropped, :summarized, :kept, :summarized]
   expect plan.trim(9).choices == [:kept, :dropped, :summarized, :summarized, :dropped]
 }
@@ -76,7 +69,7 @@ test "a node that must be shown rules out the summaries above it" {
 test "a node with no summary is shown by keeping it" {
   plan = Plan(report(findings: :must_be_shown, methods: :must_be_kept))
   expect plan.least_budget() == 12
-  expect steps_of(plan) == [(12, 14)]
+  expect steps_of(plan) == "12:14"
   expect plan.trim(12).choices == [:kept, :kept, :kept, :dropped, :dropped]
 }
 
@@ -87,7 +80,7 @@ test "a skill that's been bought isn't traded for a better one" {
   expect result_at(Plan([basics, archery, magic]), 7) == (7, 10, [:kept, :dropped, :kept])
 
   plan = Plan([basics, required(archery), magic])
-  expect steps_of(plan) == [(5, 5), (10, 14)]
+  expect steps_of(plan) == "5:5, 10:14"
   expect result_at(plan, 7) == (5, 5, [:kept, :kept, :dropped])
 }
 
@@ -107,21 +100,21 @@ test "the least budget has to fit in an Int" {
 test "a summary can cover a branch whose cost doesn't fit in an Int" {
   root = Node { cost: largest, value: 1, summary: Summary { cost: 3, value: 1 } }
   dear = Node { parent: 0, cost: largest, value: 9, mark: :must_be_covered }
-  expect steps_of(Plan([root, dear, dear, dear])) == [(3, 1)]
+  expect steps_of(Plan([root, dear, dear, dear])) == "3:1"
 }
 
 test "a result may be worth as little as an Int holds" {
   (bad, worst) = (Node { cost: 1, value: -1 }, Node { cost: 1, value: smallest })
-  expect steps_of(Plan([bad, worst])) == [(0, 0)]
-  expect steps_of(Plan([required(bad), worst])) == [(1, -1)]
-  expect steps_of(Plan([bad, required(worst)])) == [(1, smallest)]
+  expect steps_of(Plan([bad, worst])) == "0:0"
+  expect steps_of(Plan([required(bad), worst])) == "1:-1"
+  expect steps_of(Plan([bad, required(worst)])) == "1:{smallest}"
   expect result_at(Plan([bad, required(worst)]), 9) == (1, smallest, [:dropped, :kept])
 }
 
 test "a node's negative value counts once, whatever needs it" {
   root = Node { cost: 1, value: smallest, summary: Summary { cost: 1, value: smallest } }
   child = Node { parent: 0, cost: 1, value: 1 }
-  expect steps_of(Plan([root, child, child].map(required))) == [(3, smallest + 2)]
+  expect steps_of(Plan([root, child, child].map(required))) == "3:{smallest + 2}"
 }
 
 test "the negative values of the marked nodes and their ancestors have to fit in an Int" {
@@ -163,10 +156,10 @@ test "a free child is kept as soon as what the marks leave can pay for its paren
     Node { parent: 1, cost: 1, value: 9 },
   ]
 
-  expect steps_of(Plan(nodes, 12)) == [(3, 2)]
+  expect steps_of(Plan(nodes, 12)) == "3:2"
   expect Plan(nodes, 12).trim(12).choices == [:kept, :dropped, :dropped, :dropped]
-  expect steps_of(Plan(nodes, 13)) == [(3, 2), (13, 8)]
+  expect steps_of(Plan(nodes, 13)) == "3:2, 13:8"
   expect Plan(nodes, 13).trim(13).choices == [:kept, :kept, :kept, :dropped]
-  expect steps_of(Plan(nodes, 14)) == [(3, 2), (13, 8), (14, 17)]
+  expect steps_of(Plan(nodes, 14)) == "3:2, 13:8, 14:17"
   expect Plan(nodes, 14).trim(14).choices == [:kept, :kept, :kept, :kept]
 }

@@ -1,7 +1,7 @@
 // A slow model, written from the spec's words. It tries every way to trim a tree, and calls none of
 // the package's code.
 
-import subtree { Choice, Node, Part, Step }
+import subtree { Choice, Node, Part, Step, Trimmed }
 import ../core/samples { ancestors }
 
 pub data Way { choices: List<Choice>, cost: Int, value: Int }
@@ -103,9 +103,14 @@ fn tie_order(nodes: [Node], parent: Int? = none) -> List<Int> {
   branches.flat_map(branch => branch)
 }
 
+pub fn trim(nodes: [Node], budget: Int) -> Trimmed {
+  Way { choices, cost, value } = best_way(nodes, budget)
+  Trimmed { cost, value, choices, parts: parts(nodes, choices) }
+}
+
 // The most valuable way, then the cheapest, and then the fullest at the first node where they
 // differ.
-pub fn best_way(nodes: [Node], budget: Int) -> Way {
+fn best_way(nodes: [Node], budget: Int) -> Way {
   order = tie_order(nodes)
   affordable = all_ways(nodes).filter(way => way.cost <= budget)
   affordable.min_by(way => (-way.value, way.cost, order.map(index => rank(way.choices[index]))))

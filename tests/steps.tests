@@ -1,5 +1,6 @@
 import subtree { Node, Plan, Step, Summary }
 import ../core/samples { Sketch, tree_of }
+import ./answers { steps_of }
 import ./model
 
 const chapter: List<Node> = [
@@ -9,8 +10,7 @@ const chapter: List<Node> = [
 ]
 
 test "the steps are the budgets at which the value rises" {
-  steps = Plan(chapter).steps().map(step => (step.budget, step.value))
-  expect steps == [(0, 0), (2, 3), (7, 7), (9, 8), (12, 14)]
+  expect steps_of(Plan(chapter)) == "0:0, 2:3, 7:7, 9:8, 12:14"
 }
 
 test "the next step is the first one above a budget" {

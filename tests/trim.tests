@@ -86,13 +86,7 @@ test "the trimmed tree is the model's, ties included" (
 ) {
   nodes = tree_of(sketches.first_items(8))
   budget = Int(limit) % 30
-  best = model.best_way(nodes, budget)
-  expect Plan(nodes, budget + spare).trim(budget) == Trimmed {
-    cost: best.cost,
-    value: best.value,
-    choices: best.choices,
-    parts: model.parts(nodes, best.choices),
-  }
+  expect Plan(nodes, budget + spare).trim(budget) == model.trim(nodes, budget)
 }
 
 test "the value rises at each step, and stays level between them" (sketches: List<Sketch>) {

@@ -1,5 +1,6 @@
 import subtree { BudgetTooSmall, Choice, Mark, Node, Plan, Summary, TreeError, Trimmed }
 import ../core/samples { withholding }
+import ./answers { result_at, steps_of }
 
 const largest = Int.max_value()
 const smallest = Int.min_value()
@@ -22,16 +23,6 @@ fn report_without(withheld: [Section]) -> List<Node> {
 fn marking(take nodes: List<Node>, section: Section, mark: Mark) -> List<Node> {
   nodes[Int(section)].mark = mark
   nodes
-}
-
-fn steps_of(plan: Plan) -> Text {
-  plan.steps().map(step => "{step.budget}:{step.value}").join(", ")
-}
-
-// The cost, the value and the choices.
-fn result_at(plan: Plan, budget: Int) -> (Int, Int, List<Choice>) {
-  trimmed = plan.trim(budget)
-  (trimmed.cost, trimmed.value, trimmed.choices)
 }
 
 test "nothing is withheld unless I say so" {

@@ -1,6 +1,6 @@
 // Tries withholding on generated trees, with marks and without.
 
-import subtree { Node, Plan, Summary, Trimmed }
+import subtree { Node, Plan, Summary }
 import ../core/samples { Marking, Sketch, ancestors, marked_tree_of, tree_of, withholding }
 import ./model
 
@@ -32,14 +32,7 @@ test "the refusal, the steps and the trimmed tree are the model's, ties included
   plan = Plan(nodes, budget)
   expect plan.least_budget() == least
   expect plan.steps() == model.steps(ways, budget)
-
-  best = model.best_way(nodes, budget)
-  expect plan.trim(budget) == Trimmed {
-    cost: best.cost,
-    value: best.value,
-    choices: best.choices,
-    parts: model.parts(nodes, best.choices),
-  }
+  expect plan.trim(budget) == model.trim(nodes, budget)
 }
 
 test "a tree too large for the model gives nothing away at any step" (
