@@ -1,4 +1,4 @@
-import ./samples { withholding }
+import /test/support/trees { withholding }
 
 // A chain of five, with a second child of node 1, and a second root.
 const parents: List<Int?> = [none, 0, 1, 2, 3, 1, none]

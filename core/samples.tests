@@ -31,11 +31,6 @@ pub fn marked_tree_of(sketches: [Sketch], markings: [Marking]) -> List<Node> {
   nodes
 }
 
-pub fn withholding(take nodes: List<Node>, indexes: [Int]) -> List<Node> {
-  for index in indexes { nodes[index].is_withheld = true }
-  nodes
-}
-
 // A node's parent, its parent's parent, and so on.
 pub fn ancestors(nodes: [Node], index: Int) -> List<Int> {
   parent = nodes[index].parent else return []

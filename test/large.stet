@@ -1,6 +1,7 @@
 // Runs trees that are too large for the ordinary tests, and whose answers are known by arithmetic.
 
-import subtree { Mark, Node, Plan, Summary }
+import subtree { Node, Plan, Summary }
+import ./support/trees { marking, withholding }
 
 data WrongAnswer { tree: Text, cost: Int, value: Int, parts: Int }
 data NotRefused { tree: Text }
@@ -26,16 +27,6 @@ fn check_refused(name: Str, nodes: [Node], budget: Int, least_budget: Int) {
   fail NotRefused { tree: name }
 }
 
-fn with_last_marked(take nodes: List<Node>, mark: Mark) -> List<Node> {
-  nodes[nodes.size - 1].mark = mark
-  nodes
-}
-
-fn with_last_withheld(take nodes: List<Node>) -> List<Node> {
-  nodes[nodes.size - 1].is_withheld = true
-  nodes
-}
-
 fn main() {
   // The first 50 nodes are kept, and the next one's summary stands in for the rest.
   chain = List.filled_by(1_000_000, index => Node {
@@ -50,11 +41,12 @@ fn main() {
   free_chain = chain.map(node => Node { ..node, cost: 0 })
   check("free chain", free_chain, budget: 0, cost: 0, value: 3_000_000, parts: 1_000_000)
 
-  covered = with_last_marked(chain, :must_be_covered)
+  last = chain.size - 1
+  covered = marking(chain, [last], :must_be_covered)
   check("covered chain", covered, budget: 100, cost: 99, value: 148, parts: 50, spare: 1)
   check_refused("covered chain", covered, budget: 0, least_budget: 1)
 
-  shown = with_last_marked(chain, :must_be_shown)
+  shown = marking(chain, [last], :must_be_shown)
   check_refused("shown chain", shown, budget: 101, least_budget: 1_999_999)
   check(
     "shown chain",
@@ -70,7 +62,7 @@ fn main() {
   check("kept chain", kept, budget: 2_000_000, cost: 2_000_000, value: 3_000_000, parts: 1_000_000)
 
   // Every summary would stand in for the last node.
-  check("withheld end", with_last_withheld(chain), budget: 101, cost: 100, value: 150, parts: 50)
+  check("withheld end", withholding(chain, [last]), budget: 101, cost: 100, value: 150, parts: 50)
 
   // Walking up or down from each of these nodes would take quadratic time too.
   withheld = free_chain.map(node => Node { ..node, is_withheld: true })

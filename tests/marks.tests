@@ -1,4 +1,5 @@
 import subtree { BeyondPlan, BudgetTooSmall, Mark, Node, Plan, Step, Summary, TreeError }
+import ../test/support/trees { marking }
 import ./answers { result_at, steps_of }
 
 const largest = Int.max_value()
@@ -14,8 +15,6 @@ fn report(findings: Mark? = none, methods: Mark? = none, warning: Mark? = none) 
     Node { parent: 3, cost: 6, value: -4, summary: Summary { cost: 1, value: -3 }, mark: warning },
   ]
 }
-
-fn required(node: Node) -> Node { Node { ..node, mark: :must_be_kept } }
 
 test "without marks, the least budget is 0" {
   plan = Plan(report())
@@ -79,7 +78,7 @@ test "a skill that's been bought isn't traded for a better one" {
   magic = Node { parent: 0, cost: 5, value: 9 }
   expect result_at(Plan([basics, archery, magic]), 7) == (7, 10, [:kept, :dropped, :kept])
 
-  plan = Plan([basics, required(archery), magic])
+  plan = Plan(marking([basics, archery, magic], [1], :must_be_kept))
   expect steps_of(plan) == "5:5, 10:14"
   expect result_at(plan, 7) == (5, 5, [:kept, :kept, :dropped])
 }
@@ -91,10 +90,10 @@ test "a max_budget below the least budget is refused, with both numbers" {
 }
 
 test "the least budget has to fit in an Int" {
-  (dear, cheap) = (Node { cost: largest, value: 1 }, Node { cost: 1, value: 1 })
-  expect Plan([required(dear), cheap]).least_budget() == largest
-  expect Plan([required(dear), required(cheap)], each(0, largest)) fails :least_budget_too_large
-  expect Plan([required(dear), cheap], 0) fails :max_budget_too_small(0, largest)
+  nodes: List<Node> = [Node { cost: largest, value: 1 }, Node { cost: 1, value: 1 }]
+  expect Plan(marking(nodes, [0], :must_be_kept)).least_budget() == largest
+  expect Plan(marking(nodes, [0, 1], :must_be_kept), each(0, largest)) fails :least_budget_too_large
+  expect Plan(marking(nodes, [0], :must_be_kept), 0) fails :max_budget_too_small(0, largest)
 }
 
 test "a summary can cover a branch whose cost doesn't fit in an Int" {
@@ -106,30 +105,38 @@ test "a summary can cover a branch whose cost doesn't fit in an Int" {
 test "a result may be worth as little as an Int holds" {
   (bad, worst) = (Node { cost: 1, value: -1 }, Node { cost: 1, value: smallest })
   expect steps_of(Plan([bad, worst])) == "0:0"
-  expect steps_of(Plan([required(bad), worst])) == "1:-1"
-  expect steps_of(Plan([bad, required(worst)])) == "1:{smallest}"
-  expect result_at(Plan([bad, required(worst)]), 9) == (1, smallest, [:dropped, :kept])
+  expect steps_of(Plan(marking([bad, worst], [0], :must_be_kept))) == "1:-1"
+
+  plan = Plan(marking([bad, worst], [1], :must_be_kept))
+  expect steps_of(plan) == "1:{smallest}"
+  expect result_at(plan, 9) == (1, smallest, [:dropped, :kept])
 }
 
 test "a node's negative value counts once, whatever needs it" {
   root = Node { cost: 1, value: smallest, summary: Summary { cost: 1, value: smallest } }
   child = Node { parent: 0, cost: 1, value: 1 }
-  expect steps_of(Plan([root, child, child].map(required))) == "3:{smallest + 2}"
+  expect steps_of(Plan(marking([root, child, child], [0, 1, 2], :must_be_kept)))
+    == "3:{smallest + 2}"
 }
 
 test "the negative values of the marked nodes and their ancestors have to fit in an Int" {
   (bad, worst) = (Node { cost: 1, value: -1 }, Node { cost: 1, value: smallest })
-  expect Plan([required(bad), required(worst)], each(0, largest)) fails :values_too_negative
+  expect Plan(
+    marking([bad, worst], [0, 1], :must_be_kept),
+    each(0, largest),
+  ) fails :values_too_negative
   expect Plan([bad, Node { ..worst, parent: 0, mark: each(Mark.all) }]) fails :values_too_negative
 
   // A summary counts even if a mark rules it out, and a positive value makes no room.
   good = Node { cost: 1, value: 9 }
   badly_summarized = Node { ..good, summary: Summary { cost: 1, value: -1 } }
-  expect Plan([good, badly_summarized, worst].map(required)) fails :values_too_negative
+  expect Plan(
+    marking([good, badly_summarized, worst], [0, 1, 2], :must_be_kept)
+  ) fails :values_too_negative
 }
 
 test "a malformed tree is refused first, then negative values, and then the least budget" {
-  extreme = required(Node { cost: largest, value: smallest })
+  extreme = Node { cost: largest, value: smallest, mark: :must_be_kept }
   priceless = Node { cost: 1, value: largest }
   expect Plan([extreme, extreme]) fails :values_too_negative
   expect Plan([extreme, extreme, Node { ..extreme, parent: 7 }]) fails :bad_parent(2)
@@ -150,7 +157,7 @@ expect "{BudgetTooSmall { budget: 11, least_budget: 12 }}"
 
 test "a free child is kept as soon as what the marks leave can pay for its parent" {
   nodes: List<Node> = [
-    required(Node { cost: 3, value: 2 }),
+    Node { cost: 3, value: 2, mark: :must_be_kept },
     Node { cost: 10, value: 1 },
     Node { parent: 1, cost: 0, value: 5 },
     Node { parent: 1, cost: 1, value: 9 },

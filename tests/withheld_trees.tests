@@ -1,7 +1,8 @@
 // Tries withholding on generated trees, with marks and without.
 
 import subtree { Node, Plan, Summary }
-import ../core/samples { Marking, Sketch, ancestors, marked_tree_of, tree_of, withholding }
+import ../core/samples { Marking, Sketch, ancestors, marked_tree_of, tree_of }
+import ../test/support/trees { withholding }
 import ./model
 
 fn withholding_picked(nodes: [Node], picks: [u8]) -> List<Node> {
