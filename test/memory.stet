@@ -1,9 +1,10 @@
-// Checks that planning keeps nothing as large as a table for each node. No answer would show it if
-// it did, so each tree is planned under limits, and the script fails if it goes over one.
+// Checks that planning keeps nothing as large as a table for each node.
 
-import subtree { Node, Plan }
+import subtree { Node }
 import tasks
 import ../bench/shapes { Shape, random_tree }
+import ./support/trees { doubling }
+import ./support/trials { Trial }
 
 const size = 10_000
 const max_budget = 10_000
@@ -11,9 +12,8 @@ const max_budget = 10_000
 // These trees take at most about 30 MB and 1 s. Keeping a table for each node takes over 2,000 MB.
 const limits = tasks.Limits { memory: 100_000_000, cpu: :total(20s) }
 
-fn plan_within_limits(name: Str, nodes: [Node], budget: Int = max_budget) {
-  Console.print("Planning the {name} tree")
-  _ = tasks.isolated(limits, () => Plan(nodes, budget).trim(budget))
+fn trial(name: Str, take nodes: List<Node>, budget: Int = max_budget) -> Trial {
+  Trial { name, nodes, max_budget: budget }
 }
 
 // The last few nodes are worth the most, and can use up any even budget. So each of the others is
@@ -41,8 +41,7 @@ fn withheld_tree(shape: Shape) -> List<Node> {
 
 // If the root weren't withheld, the table would double with each of its children.
 fn withheld_doubling_tree() -> List<Node> {
-  children = List.filled_by(40, bit => Node { parent: 0, cost: 1 << bit, value: 1 << bit })
-  [Node { cost: 1, value: 1, is_withheld: true }] + children
+  [Node { cost: 1, value: 1, is_withheld: true }] + doubling(40, parent: 0)
 }
 
 // Most of a deep tree is out of any budget's reach, and gets no tables. Here all of it is in reach.
@@ -52,32 +51,41 @@ fn free_spine_tree() -> List<Node> {
   nodes
 }
 
-fn main() {
-  for shape in Shape.all { plan_within_limits(shape.name, random_tree(shape, size)) }
-  for shape in Shape.all {
-    plan_within_limits("marked {shape.name}", marked_tree(shape))
-    plan_within_limits("withheld {shape.name}", withheld_tree(shape))
-  }
+// These costs are too far apart for packing to hide a list of choices that's longer than it needs
+// to be.
+fn spread_tree() -> List<Node> {
+  random_tree(:flat, size).map(node => Node { ..node, cost: node.cost * 1000, summary: none })
+}
 
-  plan_within_limits("free spine", free_spine_tree())
-  plan_within_limits("withheld doubling", withheld_doubling_tree(), Int.max_value())
+fn shape_trials() -> List<Trial> {
+  Shape.all.flat_map(shape => [
+    trial(shape.name, random_tree(shape, size)),
+    trial("marked {shape.name}", marked_tree(shape)),
+    trial("withheld {shape.name}", withheld_tree(shape)),
+  ])
+}
 
-  var flipping = flipping_tree()
-  plan_within_limits("flipping", flipping)
-  flipping.push(Node { cost: 100, value: -1, mark: :must_be_kept })
-  plan_within_limits("marked flipping", flipping)
-
-  // Wherever the budget has to go, the choices take as little room as they do without it.
+// Wherever the budget has to go, the choices take as little room as they do without it.
+fn flipping_trials() -> List<Trial> {
+  flipping = flipping_tree()
   dear = Node { cost: 1_000_000_000, value: 1 }
   required = Node { ..dear, mark: :must_be_kept }
-  children = flipping_tree().map(node => Node { ..node, parent: 0 })
-  plan_within_limits("dear parent", [dear] + children, dear.cost + max_budget)
-  plan_within_limits("required first", [required] + flipping_tree(), dear.cost + max_budget)
-  plan_within_limits("required last", flipping_tree() + [required], dear.cost + max_budget)
+  children = flipping.map(node => Node { ..node, parent: 0 })
+  [
+    trial("flipping", flipping),
+    trial("marked flipping", flipping + [Node { cost: 100, value: -1, mark: :must_be_kept }]),
+    trial("dear parent", [dear] + children, dear.cost + max_budget),
+    trial("required first", [required] + flipping, dear.cost + max_budget),
+    trial("required last", flipping + [required], dear.cost + max_budget),
+  ]
+}
 
-  // These costs are too far apart for packing to hide a list of choices that's longer than it
-  // needs to be.
-  spread =
-    random_tree(:flat, size).map(node => Node { ..node, cost: node.cost * 1000, summary: none })
-  plan_within_limits("spread", spread, max_budget * 1000)
+fn main() -> u8 {
+  others = [
+    trial("free spine", free_spine_tree()),
+    trial("withheld doubling", withheld_doubling_tree(), Int.max_value()),
+    trial("spread", spread_tree(), max_budget * 1000),
+  ]
+
+  trials.run(shape_trials() + flipping_trials() + others, limits)
 }
