@@ -76,10 +76,6 @@ pub proof fn the_steps_run_from_least_to_max_budget(plan: Plan) {
   claim every step in plan.steps() { step.budget <= plan.max_budget }
 }
 
-pub proof fn next_step_is_the_first_above(plan: Plan, budget: Budget) {
-  claim plan.next_step(budget) == plan.steps().first_where(step => step.budget > budget)
-}
-
 pub proof fn only_marks_need_a_budget(nodes: List<Node>, max_budget: Budget) {
   require tree.is_tree(nodes), tree.values_fit(nodes), every node in nodes { node.mark is none }
   claim Plan.new(nodes, max_budget).least_budget() == 0

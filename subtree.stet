@@ -43,9 +43,8 @@ pub type Plan {
   claim search.are_best(@nodes, @outline, @decisions, @max_budget)
     and search.is_table_for(@nodes, @outline, 0, @steps, @max_budget)
   claim @steps.size > 0 and is_least_budget(@nodes, @steps[0].budget)
-  // However often a node's best choice changes with the budget, little is kept for it.
-  claim every decisions in @decisions { decisions.size() <= @max_budget / 32 + 1 }
-  // Each entry after a node's first stands for 32 of the budget that's to spare for that node.
+  // However often a node's best choice changes with the budget, little is kept for it. Each entry
+  // after a node's first stands for 32 of the budget that's to spare for that node.
   claim search.are_within_spare(@nodes, @outline, @decisions, @max_budget)
 
 // A plan was asked about a budget that it doesn't cover, where its answer might not be the best.
@@ -253,7 +252,7 @@ export fn Plan.steps(self) -> [Step] {
 // The smallest budget that buys more than this one does, if there's one up to `max_budget`.
 // From below the least budget, that's the first step.
 export fn Plan.next_step(self, budget: Budget) -> Step? {
-  claim result == @steps.first_where(step => step.budget > budget)
+  claim result == @steps().first_where(step => step.budget > budget)
   claim never panics
   claim terminates
 

@@ -50,7 +50,6 @@ pub fn solve(
   claim result.steps.size > 0 and result.steps[0].budget == least_from(nodes, outline, 0)
   claim is_table_for(nodes, outline, 0, result.steps, max_budget)
   claim are_best(nodes, outline, result.decisions, max_budget)
-  claim every for_line in result.decisions { for_line.size() <= max_budget / 32 + 1 }
   claim are_within_spare(nodes, outline, result.decisions, max_budget)
 
   limits = find_limits(nodes, outline, minimums, bans, max_budget)
