@@ -8,7 +8,7 @@ import ./core/marks
 import ./core/optimality { nothing_is_better, nothing_is_cheaper, ties_go_to_the_fuller }
 import ./core/outline { Outline }
 import ./core/rules {
-  can_meet_marks, is_acceptable, is_allowed, is_least_budget, meets_marks, negative_values_fit,
+  is_enough, is_acceptable, is_allowed, is_least_budget, meets_marks, negative_values_fit,
   no_mark_is_withheld, summaries_stand_alone, total_cost, total_value, wins_tie, withholds,
 }
 import ./core/search
@@ -72,8 +72,7 @@ export fn Plan.new(nodes: [Node], max_budget: Budget = Int.max_value()) -> Plan 
   spec is_well_formed = tree.is_tree(nodes) and tree.values_fit(nodes)
 
   // Nothing else is refused, and the plan is for the tree and the budget that were given.
-  claim succeeds
-    == (is_well_formed and negative_values_fit(nodes) and can_meet_marks(nodes, max_budget))
+  claim succeeds == (is_well_formed and negative_values_fit(nodes) and is_enough(nodes, max_budget))
   claim if succeeds { result.nodes == nodes and result.max_budget == max_budget }
 
   // A refusal gives the first reason that applies.
@@ -84,7 +83,7 @@ export fn Plan.new(nodes: [Node], max_budget: Budget = Int.max_value()) -> Plan 
       error == :values_too_negative
     } else if not no_mark_is_withheld(nodes) {
       error is :marked_but_withheld(index) and rules.is_first_withheld_mark(nodes, index)
-    } else if not can_meet_marks(nodes, Int.max_value()) {
+    } else if not is_enough(nodes, Int.max_value()) {
       error == :least_budget_too_large
     } else {
       error is :max_budget_too_small(given, least)
@@ -124,7 +123,7 @@ export fn Plan.new(nodes: [Node], max_budget: Budget = Int.max_value()) -> Plan 
 // several are worth as much. Nothing that's withheld is in it, even by way of a summary.
 export fn Plan.trim(self, budget: Budget) -> Trimmed fails BeyondPlan | BudgetTooSmall {
   // Every budget that the plan covers gets an answer, unless nothing within it meets the marks.
-  claim fails == (budget > @max_budget or not can_meet_marks(@nodes, budget))
+  claim fails == (budget > @max_budget or not is_enough(@nodes, budget))
   claim if fails BeyondPlan(error) { error == BeyondPlan { budget, max_budget: @max_budget } }
   claim (fails BeyondPlan) == (budget > @max_budget)
   claim if fails BudgetTooSmall(error) {

@@ -12,8 +12,8 @@ fn parent_in(shape: Shape, index: Int, edit rng: random.Rng) -> Int? {
     :forest => none
     :bushy => rng.below(index)
     :chain => index - 1
-    // Each node on the spine has the next one and then a leaf, which is the hardest shape on
-    // memory.
+    // Each node on the spine has the next one and then a leaf. A budget only reaches as far down
+    // the spine as it can pay for, so most of a large comb gets no tables.
     :comb => max(0, (index - 1) / 2 * 2 - 1)
   }
 }

@@ -7,7 +7,7 @@ import ./rules { is_below, is_in_withheld_branch, withholds }
 import ./tree { Choice, Node, TreeError, is_tree }
 
 // Nothing of a withheld branch may appear. A node above one may be kept, but not summarized.
-pub type Ban = nothing | summary | everything
+pub type Ban = unbanned | summary | everything
 
 pub fn find_bans(nodes: [Node]) -> List<Ban> {
   proved require is_tree(nodes)
@@ -15,14 +15,14 @@ pub fn find_bans(nodes: [Node]) -> List<Ban> {
 
   // Banning the top of a branch would keep the rest out of a result. Banning all of it also shows
   // which marks are in it.
-  var bans = List.filled(nodes.size, Ban.nothing)
+  var bans = List.filled(nodes.size, Ban.unbanned)
   for index, node in nodes {
     invariant every other in 0..nodes.size {
       bans[other]
         == if other < index and ban_of(nodes, other) == :everything {
           Ban.everything
         } else {
-          Ban.nothing
+          Ban.unbanned
         }
     }
 
@@ -34,13 +34,13 @@ pub fn find_bans(nodes: [Node]) -> List<Ban> {
   for index, node in reverse nodes {
     invariant every other in 0..nodes.size {
       bans[other] == ban_of(nodes, other)
-        or (bans[other] == :nothing and ban_of(nodes, other) == :summary)
+        or (bans[other] == :unbanned and ban_of(nodes, other) == :summary)
     }
 
     invariant every done in index..nodes.size { is_passed_up(nodes, bans, done) }
 
     proof ban_passes_up(nodes, index)
-    if bans[index] != :nothing and node.parent is some(parent) and bans[parent] == :nothing {
+    if bans[index] != :unbanned and node.parent is some(parent) and bans[parent] == :unbanned {
       bans[parent] = :summary
     }
   }

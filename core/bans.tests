@@ -6,7 +6,7 @@ const forest = parents.map(parent => Node { parent, cost: 1, value: 1 })
 
 test "a withheld node bans its branch and the summaries above it, and nothing beside it" {
   expect find_bans(withholding(forest, [2]))
-    == [:summary, :summary, :everything, :everything, :everything, :nothing, :nothing]
+    == [:summary, :summary, :everything, :everything, :everything, :unbanned, :unbanned]
 }
 
 test "a node between two withheld ones is banned altogether" {

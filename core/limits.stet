@@ -43,7 +43,7 @@ pub fn find_limits(
     proof choosing_reaches(nodes, outline, line, max_budget, limit, :summarized)
     proof choosing_reaches(nodes, outline, line, max_budget, limit, :dropped)
     if ban != :everything { limits[line + 1] = max(limits[line + 1], limit - node.cost) }
-    if minimum != :kept and ban == :nothing and node.summary is some(summary) {
+    if minimum != :kept and ban == :unbanned and node.summary is some(summary) {
       limits[end] = max(limits[end], limit - summary.cost)
     }
 

@@ -86,7 +86,7 @@ pub fn find_least_budget(nodes: [Node], outline: Outline, minimums: [Choice], ba
     node = nodes[index]
     after = least[outline.spans[index].end]
     var cheapest = node.cost + least[line + 1]
-    if minimums[index] != :kept and bans[index] == :nothing and node.summary is some(summary) {
+    if minimums[index] != :kept and bans[index] == :unbanned and node.summary is some(summary) {
       cheapest = min(cheapest, summary.cost + after)
     }
 

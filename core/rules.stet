@@ -125,14 +125,14 @@ pub spec fn is_first_withheld_mark(nodes: [Node], index: Int) -> Bool {
 }
 
 // The marks can be met within the budget, without giving away anything that's withheld.
-pub spec fn can_meet_marks(nodes: [Node], budget: Int) -> Bool {
+pub spec fn is_enough(nodes: [Node], budget: Int) -> Bool {
   any choices: List<Choice> {
     is_acceptable(nodes, choices) and total_cost(nodes, choices) <= budget
   }
 }
 
 pub spec fn is_least_budget(nodes: [Node], budget: Int) -> Bool {
-  can_meet_marks(nodes, budget) and not can_meet_marks(nodes, budget - 1)
+  is_enough(nodes, budget) and not is_enough(nodes, budget - 1)
 }
 
 // This much of the budget can be left for a node, once its ancestors have been paid for and every

@@ -28,19 +28,19 @@ pub fn combine(
   ban: Ban,
   next: [Step],
   after: [Step],
-  max_budget: Int,
+  limit: Int,
 ) -> Combined {
-  proved require node.has_valid_costs(), is_table(next), is_table(after), max_budget >= 0
+  proved require node.has_valid_costs(), is_table(next), is_table(after), limit >= 0
   proved require max(top_value(next), top_value(after)) + node.most_worth() <= Int.max_value()
   claim is_table(result.steps)
     and top_value(result.steps) <= max(top_value(next), top_value(after)) + node.most_worth()
   claim are_in_order(result.decisions)
   claim every decision in result.decisions {
-    result.steps.size > 0 and result.steps[0].budget <= decision.budget <= max_budget
+    result.steps.size > 0 and result.steps[0].budget <= decision.budget <= limit
   }
 
-  claim every step in result.steps { step.budget <= max_budget }
-  claim every b in 0..=max_budget {
+  claim every step in result.steps { step.budget <= limit }
+  claim every b in 0..=limit {
     is_best(
       node,
       minimum,
@@ -58,7 +58,7 @@ pub fn combine(
     keep = Offer { cost: node.cost, value: node.value, rest: next }
   }
 
-  if minimum != :kept and ban == :nothing and node.summary is some(summary) {
+  if minimum != :kept and ban == :unbanned and node.summary is some(summary) {
     summarize = Offer { cost: summary.cost, value: summary.value, rest: after }
   }
 
@@ -67,7 +67,7 @@ pub fn combine(
   // Each pass jumps to the next budget at which one of the offers changes.
   var steps = List<Step>(), decisions = List<Decision>(), budget = 0
   loop {
-    invariant 0 <= budget <= max_budget
+    invariant 0 <= budget <= limit
 
     // Each offer stands for one choice, and has kept up with the budget.
     invariant keep.is_for(node, minimum, ban, :kept, next)
@@ -91,10 +91,10 @@ pub fn combine(
       is_best(node, minimum, ban, next, after, b, choice_for(decisions, b), value_for(steps, b))
     }
 
-    decreases max_budget - budget
+    decreases limit - budget
 
     // A later offer wins a tie.
-    var best = Best { choice: none, value: Int.min_value(), until: max_budget }
+    var best = Best { choice: none, value: Int.min_value(), until: limit }
     best.consider(:dropped, edit drop, budget)
     best.consider(:summarized, edit summarize, budget)
     best.consider(:kept, edit keep, budget)
@@ -116,7 +116,7 @@ pub fn combine(
       if decisions.last()?.choice != choice { decisions.push(Decision { budget, choice }) }
     }
 
-    if best.until == max_budget { return Combined { steps, decisions } }
+    if best.until == limit { return Combined { steps, decisions } }
     budget = best.until + 1
   }
 }

@@ -8,7 +8,7 @@ const nothing = table_of([(0, 0)])
 
 test "a node is dropped, then summarized and then kept as the budget grows" {
   node = Node { cost: 10, value: 8, summary: Summary { cost: 2, value: 3 } }
-  combined = combine(node, :dropped, :nothing, nothing, nothing, 99)
+  combined = combine(node, :dropped, :unbanned, nothing, nothing, 99)
   expect combined.steps == table_of([(0, 0), (2, 3), (10, 8)])
   expect [1, 2, 9, 10].map(budget => step_at(combined.steps, budget).value) == [0, 3, 3, 8]
   expect [1, 2, 9, 10].map(budget => choice_at(combined.decisions, budget))
@@ -19,7 +19,7 @@ test "a node with a drawback is only kept once its children make up for it" {
   combined = combine(
     Node { cost: 1, value: -2 },
     :dropped,
-    :nothing,
+    :unbanned,
     table_of([(0, 0), (1, 1), (4, 7)]),
     nothing,
     99,
@@ -30,23 +30,23 @@ test "a node with a drawback is only kept once its children make up for it" {
 test "a table goes up to the largest budget and no further" {
   node = Node { cost: 3, value: 5 }
   rest = table_of([(0, 0), (2, 1)])
-  expect combine(node, :dropped, :nothing, rest, rest, 5).steps
+  expect combine(node, :dropped, :unbanned, rest, rest, 5).steps
     == table_of([(0, 0), (2, 1), (3, 5), (5, 6)])
-  expect combine(node, :dropped, :nothing, rest, rest, 4).steps
+  expect combine(node, :dropped, :unbanned, rest, rest, 4).steps
     == table_of([(0, 0), (2, 1), (3, 5)])
 }
 
 test "costs whose sum doesn't fit in an Int are just too dear" {
   largest = Int.max_value()
   rest = table_of([(0, 0), (largest - 1, 1)])
-  combined = combine(Node { cost: largest, value: 2 }, :dropped, :nothing, rest, rest, largest)
+  combined = combine(Node { cost: largest, value: 2 }, :dropped, :unbanned, rest, rest, largest)
   expect combined.steps == table_of([(0, 0), (largest - 1, 1), (largest, 2)])
 }
 
 test "a table starts at the first budget that covers the node's minimum" {
   node = Node { cost: 10, value: -1, summary: Summary { cost: 2, value: -3 } }
-  expect combine(node, :summarized, :nothing, nothing, nothing, 99).steps
+  expect combine(node, :summarized, :unbanned, nothing, nothing, 99).steps
     == table_of([(2, -3), (10, -1)])
-  expect combine(node, :kept, :nothing, nothing, nothing, 99).steps == table_of([(10, -1)])
-  expect combine(node, :kept, :nothing, nothing, nothing, 9).steps.is_empty()
+  expect combine(node, :kept, :unbanned, nothing, nothing, 99).steps == table_of([(10, -1)])
+  expect combine(node, :kept, :unbanned, nothing, nothing, 9).steps.is_empty()
 }

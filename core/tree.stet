@@ -1,4 +1,4 @@
-// The tree that a caller gives, and what makes one acceptable.
+// The tree that a caller gives, and what makes one well formed.
 
 // A stand-in for a whole branch: a node and everything below it.
 pub data Summary { cost: Int, value: Int }

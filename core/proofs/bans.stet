@@ -4,7 +4,7 @@ part of bans
 
 pub spec fn Ban.allows(self, choice: Choice) -> Bool {
   match self {
-    :nothing => true
+    :unbanned => true
     :summary => choice != :summarized
     :everything => choice == :dropped
   }
@@ -17,7 +17,7 @@ pub spec fn ban_of(nodes: [Node], index: Int) -> Ban {
   claim (result == :everything) == is_in_withheld_branch(nodes, index)
 
   if is_in_withheld_branch(nodes, index) { return :everything }
-  if has_withheld_below(nodes, index) { :summary } else { :nothing }
+  if has_withheld_below(nodes, index) { :summary } else { :unbanned }
 }
 
 spec fn has_withheld_below(nodes: [Node], index: Int) -> Bool {
@@ -34,8 +34,8 @@ pub spec fn are_bans(nodes: [Node], bans: [Ban]) -> Bool {
 
 proof fn ban_passes_up(nodes: [Node], index: Int) {
   require is_tree(nodes), 0 <= index < nodes.size
-  claim if ban_of(nodes, index) != :nothing and nodes[index].parent is some(parent) {
-    ban_of(nodes, parent) != :nothing
+  claim if ban_of(nodes, index) != :unbanned and nodes[index].parent is some(parent) {
+    ban_of(nodes, parent) != :unbanned
   }
 
   if nodes[index].parent is some(parent) {
@@ -48,20 +48,20 @@ proof fn ban_passes_up(nodes: [Node], index: Int) {
 spec fn is_passed_up(nodes: [Node], bans: [Ban], index: Int) -> Bool {
   require is_tree(nodes), bans.size == nodes.size, 0 <= index < nodes.size
 
-  if bans[index] != :nothing and nodes[index].parent is some(parent) { bans[parent] != :nothing }
+  if bans[index] != :unbanned and nodes[index].parent is some(parent) { bans[parent] != :unbanned }
 }
 
 proof fn passing_up_is_enough(nodes: [Node], bans: [Ban], index: Int) {
   require is_tree(nodes), bans.size == nodes.size, 0 <= index < nodes.size
   require every other in 0..nodes.size { is_passed_up(nodes, bans, other) }
   require every other in 0..nodes.size {
-    if nodes[other].is_withheld { bans[other] != :nothing }
+    if nodes[other].is_withheld { bans[other] != :unbanned }
   }
 
-  claim if ban_of(nodes, index) == :summary { bans[index] != :nothing }
+  claim if ban_of(nodes, index) == :summary { bans[index] != :unbanned }
 
   prove every other in 0..nodes.size {
-    if is_below(nodes, other, index) and bans[other] != :nothing { bans[index] != :nothing }
+    if is_below(nodes, other, index) and bans[other] != :unbanned { bans[index] != :unbanned }
   }
 }
 

@@ -195,7 +195,7 @@ pub spec fn least_from(nodes: [Node], outline: Outline, line: Int) -> Int {
   after = least_from(nodes, outline, outline.spans[index].end)
   if minimum == :dropped { return after }
   kept = node.price(:kept) + least_from(nodes, outline, line + 1)
-  if minimum == :kept or ban_of(nodes, index) != :nothing or node.summary is none { return kept }
+  if minimum == :kept or ban_of(nodes, index) != :unbanned or node.summary is none { return kept }
   min(kept, node.price(:summarized) + after)
 }
 

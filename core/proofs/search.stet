@@ -92,15 +92,13 @@ pub spec fn is_table_for(
   outline: Outline,
   line: Int,
   steps: [Step],
-  max_budget: Int,
+  limit: Int,
 ) -> Bool {
   require outline.fits(nodes), 0 <= line <= nodes.size
 
-  is_table(steps)
-    and (every step in steps { step.budget <= max_budget })
-    and every budget in 0..=max_budget {
-      value_for(steps, budget) == best_from(nodes, outline, line, budget)
-    }
+  is_table(steps) and (every step in steps { step.budget <= limit }) and every budget in 0..=limit {
+    value_for(steps, budget) == best_from(nodes, outline, line, budget)
+  }
 }
 
 pub spec fn are_best_for(
@@ -108,11 +106,11 @@ pub spec fn are_best_for(
   outline: Outline,
   line: Int,
   decisions: Decisions,
-  max_budget: Int,
+  limit: Int,
 ) -> Bool {
   require outline.fits(nodes), 0 <= line < nodes.size
 
-  decisions.is_valid() and every budget in 0..=max_budget {
+  decisions.is_valid() and every budget in 0..=limit {
     is_right_choice(nodes, outline, line, budget, decisions.choice_for(budget))
   }
 }
