@@ -77,7 +77,7 @@ pub proof fn the_steps_run_from_least_to_max_budget(plan: Plan) {
 }
 
 pub proof fn only_marks_need_a_budget(nodes: List<Node>, max_budget: Budget) {
-  require tree.is_tree(nodes), tree.values_fit(nodes), every node in nodes { node.mark is none }
+  require tree.is_well_formed(nodes), every node in nodes { node.mark is none }
   claim Plan.new(nodes, max_budget).least_budget() == 0
   claim Plan.new(nodes, max_budget).trim(0).value >= 0
 

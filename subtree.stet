@@ -69,16 +69,17 @@ pub BudgetTooSmall is Shown {
 // marks are paid for. That can happen even if the plan has few steps, so give a large tree no more
 // than the largest budget that you'll ask about.
 export fn Plan.new(nodes: [Node], max_budget: Budget = Int.max_value()) -> Plan fails TreeError {
-  spec is_well_formed = tree.is_tree(nodes) and tree.values_fit(nodes)
+  spec is_well_formed = tree.is_well_formed(nodes)
 
   // Nothing else is refused, and the plan is for the tree and the budget that were given.
   claim succeeds == (is_well_formed and negative_values_fit(nodes) and is_enough(nodes, max_budget))
   claim if succeeds { result.nodes == nodes and result.max_budget == max_budget }
 
-  // A refusal gives the first reason that applies.
+  // A refusal is true, and gives the first reason that applies.
+  claim if fails TreeError(error) { error.is_true_of(nodes) }
   claim if fails TreeError(error) {
     if not is_well_formed {
-      error.is_true_of(nodes) and error.is_first_in(nodes)
+      error.is_first_in(nodes)
     } else if not negative_values_fit(nodes) {
       error == :values_too_negative
     } else if not no_mark_is_withheld(nodes) {
@@ -86,9 +87,7 @@ export fn Plan.new(nodes: [Node], max_budget: Budget = Int.max_value()) -> Plan 
     } else if not is_enough(nodes, Int.max_value()) {
       error == :least_budget_too_large
     } else {
-      error is :max_budget_too_small(given, least)
-        and given == max_budget
-        and is_least_budget(nodes, least)
+      error is :max_budget_too_small(given, _) and given == max_budget
     }
   }
 

@@ -1,5 +1,7 @@
 // The tree that a caller gives, and what makes one well formed.
 
+import ./rules
+
 // A stand-in for a whole branch: a node and everything below it.
 pub data Summary { cost: Int, value: Int }
 
@@ -57,7 +59,7 @@ pub type TreeError =
   | bad_parent(Int)
   | negative_cost(Int)
   | values_too_large
-  // Only a tree with marks gets these.
+  // Only a well-formed tree with marks gets these.
   | values_too_negative
   | least_budget_too_large
   | max_budget_too_small(max_budget: Int, least_budget: Int)
@@ -91,6 +93,8 @@ pub spec fn Node.has_valid_costs(self) -> Bool {
   @cost >= 0 and if @summary is some(summary) { summary.cost >= 0 }
 }
 
+pub spec fn is_well_formed(nodes: [Node]) -> Bool { is_tree(nodes) and values_fit(nodes) }
+
 pub spec fn values_fit(nodes: [Node]) -> Bool {
   nodes.sum(node => node.most_worth()) <= Int.max_value()
 }
@@ -103,21 +107,24 @@ pub spec fn TreeError.is_true_of(self, nodes: [Node]) -> Bool {
     :bad_parent(index) => nodes.get(index)?.parent is some(parent) and not 0 <= parent < index
     :negative_cost(index) => nodes.get(index) is some(node) and not node.has_valid_costs()
     :values_too_large => not values_fit(nodes)
-    // These aren't about a malformed tree. `Plan.new` claims what each of them means.
-    :values_too_negative | :marked_but_withheld(_) => false
-    :least_budget_too_large | :max_budget_too_small(_, _) => false
+    :values_too_negative => is_well_formed(nodes) and not rules.negative_values_fit(nodes)
+    :marked_but_withheld(index) =>
+      is_well_formed(nodes) and rules.is_marked_but_withheld(nodes, index)
+    :least_budget_too_large => is_well_formed(nodes) and not rules.is_enough(nodes, Int.max_value())
+    :max_budget_too_small(given, least) =>
+      is_well_formed(nodes) and given < least and rules.is_least_budget(nodes, least)
   }
 }
 
 // Going through the nodes in order, this fault is there as soon as any is.
 pub spec fn TreeError.is_first_in(self, nodes: [Node]) -> Bool {
   every count in 0..=nodes.size {
-    (is_tree(nodes[..count]) and values_fit(nodes[..count])) or @is_true_of(nodes[..count])
+    is_well_formed(nodes[..count]) or @is_true_of(nodes[..count])
   }
 }
 
 pub fn check(nodes: [Node]) fails TreeError {
-  claim succeeds == (is_tree(nodes) and values_fit(nodes))
+  claim succeeds == is_well_formed(nodes)
   claim if fails TreeError(error) { error.is_true_of(nodes) and error.is_first_in(nodes) }
 
   var total = 0
