@@ -4,6 +4,7 @@
 pub module
 
 import ./core/bans { check_marks, find_bans }
+import ./core/cheapest
 import ./core/marks
 import ./core/optimality { nothing_is_better, nothing_is_cheaper, ties_go_to_the_fuller }
 import ./core/outline { Outline }
@@ -104,7 +105,7 @@ export fn Plan.new(nodes: [Node], max_budget: Budget = Int.max_value()) -> Plan 
   outline = Outline.largest_last(nodes)
   proof nothing_is_cheaper(nodes, outline)
   least_budget =
-    marks.find_least_budget(nodes, outline, minimums, bans) else fail :least_budget_too_large
+    cheapest.find_least_budget(nodes, outline, minimums, bans) else fail :least_budget_too_large
   if max_budget < least_budget { fail :max_budget_too_small(max_budget, least_budget) }
 
   solution = search.solve(nodes, outline, minimums, bans, max_budget)

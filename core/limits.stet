@@ -8,7 +8,8 @@
 part proofs/limits
 
 import ./bans { Ban, are_bans, ban_of }
-import ./marks { are_minimums, gets_its_minimum, least_from, minimum_of }
+import ./cheapest { least_from }
+import ./marks { are_minimums, gets_its_minimum, minimum_of }
 import ./outline { Outline }
 import ./rules { is_allowed, is_spare, no_mark_is_withheld, total_cost }
 import ./tables { may_choose }

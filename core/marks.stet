@@ -5,8 +5,7 @@
 
 part proofs/marks
 
-import ./bans { Ban, are_bans, ban_of }
-import ./outline { Outline }
+import ./bans { ban_of }
 import ./rules {
   fullness, is_allowed, is_below, is_covered, is_needed, meets_mark, meets_marks, needed_loss,
 }
@@ -63,35 +62,4 @@ pub fn check_values(nodes: [Node], minimums: [Choice]) fails TreeError {
     if minimums[index] == :dropped { continue }
     total = total.checked_add(node.least_value()) else fail :values_too_negative
   }
-}
-
-// The smallest cost of meeting every mark despite the bans, or none if that doesn't fit in an Int.
-pub fn find_least_budget(nodes: [Node], outline: Outline, minimums: [Choice], bans: [Ban]) -> Int? {
-  proved require outline.fits(nodes), are_minimums(nodes, minimums), are_bans(nodes, bans)
-  claim if result is some(found) {
-    found == least_from(nodes, outline, 0)
-  } else {
-    least_from(nodes, outline, 0) > Int.max_value()
-  }
-
-  // For each line, the same for all that follows it. One of these may be too large for an Int when
-  // the answer isn't, since a summary can stand in for a dear branch.
-  var least = List.filled(nodes.size + 1, i128(0))
-  for line, index in reverse outline.order {
-    invariant every done in line..=nodes.size {
-      least[done] == least_from(nodes, outline, done)
-        and least[done] <= (nodes.size - done) * Int.max_value()
-    }
-
-    node = nodes[index]
-    after = least[outline.spans[index].end]
-    var cheapest = node.cost + least[line + 1]
-    if minimums[index] != :kept and bans[index] == :unbanned and node.summary is some(summary) {
-      cheapest = min(cheapest, summary.cost + after)
-    }
-
-    least[line] = if minimums[index] == :dropped { after } else { cheapest }
-  }
-
-  Int.of(least[0])
 }

@@ -2,7 +2,8 @@
 // than the least budget, and which way wins a tie. None of this is compiled.
 
 import ./bans { ban_of, bans_stand_for_withholding }
-import ./marks { least_from, minimum_of, minimums_stand_for_marks }
+import ./cheapest { least_from }
+import ./marks { minimum_of, minimums_stand_for_marks }
 import ./outline { Outline }
 import ./rules {
   change_one, fullness, is_acceptable, is_least_budget, no_mark_is_withheld, total_cost,
@@ -151,7 +152,7 @@ spec fn cheapest_from(nodes: [Node], outline: Outline, line: Int) -> [Choice] {
 
   if line == nodes.size { return nodes.map(_ => Choice.dropped) }
   index = outline.order[line]
-  choice = marks.cheapest_choice(nodes, outline, line)
+  choice = cheapest.cheapest_choice(nodes, outline, line)
   rest =
     cheapest_from(nodes, outline, if choice == :kept { line + 1 } else { outline.spans[index].end })
   proof marks.needed_nodes_may_be_kept(nodes, index)

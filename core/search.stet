@@ -8,8 +8,9 @@
 part proofs/search
 
 import ./bans { Ban, are_bans, ban_of }
+import ./cheapest { least_from }
 import ./limits { are_high_enough, can_reach, find_limits, is_passed_on, the_rest_is_spare }
-import ./marks { least_from, minimum_of }
+import ./marks { minimum_of }
 import ./outline { Outline, as_much_follows }
 import ./rules { is_spare, needed_loss, no_mark_is_withheld }
 import ./stored { Decisions }

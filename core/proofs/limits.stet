@@ -140,7 +140,7 @@ spec fn finished(nodes: [Node], outline: Outline, choices: [Choice], line: Int) 
 
   if line == nodes.size { return choices }
   index = outline.order[line]
-  choice = marks.cheapest_choice(nodes, outline, line)
+  choice = cheapest.cheapest_choice(nodes, outline, line)
   proof marks.needed_nodes_may_be_kept(nodes, index)
   proof choosing_goes_on(nodes, outline, choices, line, choice)
   following = if choice == :kept { line + 1 } else { outline.spans[index].end }

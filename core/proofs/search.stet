@@ -245,7 +245,7 @@ pub proof fn best_starts_at_least(nodes: [Node], outline: Outline, line: Int, bu
     best_starts_at_least(nodes, outline, end, budget - nodes[index].price(:summarized))
     best_starts_at_least(nodes, outline, end, budget)
     marks.needed_nodes_may_be_kept(nodes, index)
-    marks.skipping_is_cheapest(nodes, outline, index, line + 1)
+    cheapest.skipping_is_cheapest(nodes, outline, index, line + 1)
     floor_has_room(nodes, outline, line, line + 1)
   }
 }

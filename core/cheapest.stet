@@ -1,0 +1,39 @@
+// Works out the least budget, which is the cost of the cheapest acceptable trimming.
+
+part proofs/cheapest
+
+import ./bans { Ban, are_bans, ban_of }
+import ./marks { are_minimums, minimum_of }
+import ./outline { Outline }
+import ./tree { Choice, Node }
+
+// The smallest cost of meeting every mark despite the bans, or none if that doesn't fit in an Int.
+pub fn find_least_budget(nodes: [Node], outline: Outline, minimums: [Choice], bans: [Ban]) -> Int? {
+  proved require outline.fits(nodes), are_minimums(nodes, minimums), are_bans(nodes, bans)
+  claim if result is some(found) {
+    found == least_from(nodes, outline, 0)
+  } else {
+    least_from(nodes, outline, 0) > Int.max_value()
+  }
+
+  // For each line, the same for all that follows it. One of these may be too large for an Int when
+  // the answer isn't, since a summary can stand in for a dear branch.
+  var least = List.filled(nodes.size + 1, i128(0))
+  for line, index in reverse outline.order {
+    invariant every done in line..=nodes.size {
+      least[done] == least_from(nodes, outline, done)
+        and least[done] <= (nodes.size - done) * Int.max_value()
+    }
+
+    node = nodes[index]
+    after = least[outline.spans[index].end]
+    var lowest = node.cost + least[line + 1]
+    if minimums[index] != :kept and bans[index] == :unbanned and node.summary is some(summary) {
+      lowest = min(lowest, summary.cost + after)
+    }
+
+    least[line] = if minimums[index] == :dropped { after } else { lowest }
+  }
+
+  Int.of(least[0])
+}

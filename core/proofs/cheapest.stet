@@ -1,0 +1,42 @@
+// The terms and lemmas for the proofs in core/cheapest.stet. None of this is compiled.
+
+part of cheapest
+
+// The smallest cost of meeting the marks from this line on, if the ancestors of its node are kept.
+pub spec fn least_from(nodes: [Node], outline: Outline, line: Int) -> Int {
+  require outline.fits(nodes), 0 <= line <= nodes.size
+  claim result >= 0
+  decreases nodes.size - line
+
+  if line == nodes.size { return 0 }
+  index = outline.order[line]
+  (node, minimum) = (nodes[index], minimum_of(nodes, index))
+  after = least_from(nodes, outline, outline.spans[index].end)
+  if minimum == :dropped { return after }
+  kept = node.price(:kept) + least_from(nodes, outline, line + 1)
+  if minimum == :kept or ban_of(nodes, index) != :unbanned or node.summary is none { return kept }
+  min(kept, node.price(:summarized) + after)
+}
+
+// What to do with this line's node, to spend no more than that.
+pub spec fn cheapest_choice(nodes: [Node], outline: Outline, line: Int) -> Choice {
+  require outline.fits(nodes), 0 <= line < nodes.size
+
+  index = outline.order[line]
+  if minimum_of(nodes, index) == :dropped { return :dropped }
+  kept = nodes[index].cost + least_from(nodes, outline, line + 1)
+  if least_from(nodes, outline, line) == kept { :kept } else { :summarized }
+}
+
+// No choice inside a branch makes what follows the branch any cheaper.
+pub proof fn skipping_is_cheapest(nodes: [Node], outline: Outline, index: Int, line: Int) {
+  require outline.fits(nodes), 0 <= index < nodes.size
+  require outline.spans[index].start < line <= outline.spans[index].end
+  claim least_from(nodes, outline, outline.spans[index].end) <= least_from(nodes, outline, line)
+  decreases nodes.size - line
+
+  if line < outline.spans[index].end {
+    skipping_is_cheapest(nodes, outline, index, line + 1)
+    skipping_is_cheapest(nodes, outline, index, outline.spans[outline.order[line]].end)
+  }
+}
