@@ -7,6 +7,7 @@ import ./core/bans { check_marks, find_bans }
 import ./core/cheapest
 import ./core/marks
 import ./core/optimality { nothing_is_better, nothing_is_cheaper, ties_go_to_the_fuller }
+import ./core/options { find_options }
 import ./core/outline { Outline }
 import ./core/rules {
   is_enough, is_acceptable, is_allowed, is_least_budget, meets_marks, negative_values_fit,
@@ -102,13 +103,14 @@ export fn Plan.new(nodes: [Node], max_budget: Budget = Int.max_value()) -> Plan 
   proof optimality.withheld_marks_are_never_met(nodes)
   check_marks(nodes, bans)
 
+  options = find_options(nodes, minimums, bans)
   outline = Outline.largest_last(nodes)
   proof nothing_is_cheaper(nodes, outline)
   least_budget =
-    cheapest.find_least_budget(nodes, outline, minimums, bans) else fail :least_budget_too_large
+    cheapest.find_least_budget(nodes, outline, options) else fail :least_budget_too_large
   if max_budget < least_budget { fail :max_budget_too_small(max_budget, least_budget) }
 
-  solution = search.solve(nodes, outline, minimums, bans, max_budget)
+  solution = search.solve(nodes, outline, options, max_budget)
   Plan {
     nodes,
     max_budget,

@@ -2,14 +2,13 @@
 
 part proofs/cheapest
 
-import ./bans { Ban, are_bans, ban_of }
-import ./marks { are_minimums, minimum_of }
+import ./options { Options, are_options, may_choose }
 import ./outline { Outline }
 import ./tree { Choice, Node }
 
 // The smallest cost of meeting every mark despite the bans, or none if that doesn't fit in an Int.
-pub fn find_least_budget(nodes: [Node], outline: Outline, minimums: [Choice], bans: [Ban]) -> Int? {
-  proved require outline.fits(nodes), are_minimums(nodes, minimums), are_bans(nodes, bans)
+pub fn find_least_budget(nodes: [Node], outline: Outline, options: [Options]) -> Int? {
+  proved require outline.fits(nodes), are_options(nodes, options)
   claim if result is some(found) {
     found == least_from(nodes, outline, 0)
   } else {
@@ -26,13 +25,15 @@ pub fn find_least_budget(nodes: [Node], outline: Outline, minimums: [Choice], ba
     }
 
     node = nodes[index]
+    kept = node.cost + least[line + 1]
     after = least[outline.spans[index].end]
-    var lowest = node.cost + least[line + 1]
-    if minimums[index] != :kept and bans[index] == :unbanned and node.summary is some(summary) {
-      lowest = min(lowest, summary.cost + after)
+    least[line] = if options[index].may_drop {
+      after
+    } else if options[index].may_summarize {
+      min(kept, node.cost_if(:summarized) + after)
+    } else {
+      kept
     }
-
-    least[line] = if minimums[index] == :dropped { after } else { lowest }
   }
 
   Int.of(least[0])

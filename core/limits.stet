@@ -7,23 +7,22 @@
 
 part proofs/limits
 
-import ./bans { Ban, are_bans, ban_of }
+import ./bans
 import ./cheapest { least_from }
-import ./marks { are_minimums, gets_its_minimum, minimum_of }
+import ./marks { gets_its_minimum }
+import ./options { Options, are_options, may_choose }
 import ./outline { Outline }
 import ./rules { is_allowed, is_spare, no_mark_is_withheld, total_cost }
-import ./tables { may_choose }
 import ./tree { Choice, Node }
 
 // Each line has a limit, and so does the outline's end. It's 0 for a line that's out of reach.
 pub fn find_limits(
   nodes: [Node],
   outline: Outline,
-  minimums: [Choice],
-  bans: [Ban],
+  options: [Options],
   max_budget: Int,
 ) -> List<Int> {
-  proved require outline.fits(nodes), are_minimums(nodes, minimums), are_bans(nodes, bans)
+  proved require outline.fits(nodes), are_options(nodes, options)
   proved require max_budget >= 0
   claim are_high_enough(nodes, outline, result, max_budget)
   claim every line, limit in result { can_reach(nodes, outline, line, max_budget, limit) }
@@ -38,17 +37,17 @@ pub fn find_limits(
     invariant every done in 0..line { is_passed_on(nodes, outline, limits, done) }
     invariant every at, limit in limits { can_reach(nodes, outline, at, max_budget, limit) }
 
-    (node, minimum, ban) = (nodes[index], minimums[index], bans[index])
-    (limit, end) = (limits[line], outline.spans[index].end)
+    Options { may_keep, may_summarize, may_drop } = options[index]
+    (node, limit, end) = (nodes[index], limits[line], outline.spans[index].end)
     proof choosing_reaches(nodes, outline, line, max_budget, limit, :kept)
     proof choosing_reaches(nodes, outline, line, max_budget, limit, :summarized)
     proof choosing_reaches(nodes, outline, line, max_budget, limit, :dropped)
-    if ban != :everything { limits[line + 1] = max(limits[line + 1], limit - node.cost) }
-    if minimum != :kept and ban == :unbanned and node.summary is some(summary) {
-      limits[end] = max(limits[end], limit - summary.cost)
+    if may_keep { limits[line + 1] = max(limits[line + 1], limit - node.cost) }
+    if may_summarize {
+      limits[end] = max(limits[end], limit - node.cost_if(:summarized))
     }
 
-    if minimum == :dropped { limits[end] = max(limits[end], limit) }
+    if may_drop { limits[end] = max(limits[end], limit) }
   }
 
   limits

@@ -3,7 +3,8 @@ import ./tree { Summary }
 // Each of these trees is given in the order of its outline.
 fn limits_of(nodes: [Node], max_budget: Int) -> List<Int> {
   outline = Outline.as_given(nodes)
-  find_limits(nodes, outline, marks.find_minimums(nodes), bans.find_bans(nodes), max_budget)
+  open = options.find_options(nodes, marks.find_minimums(nodes), bans.find_bans(nodes))
+  find_limits(nodes, outline, open, max_budget)
 }
 
 test "a node's cost comes off its descendants' limits, and not its siblings'" {

@@ -1,16 +1,17 @@
 // Proves that no way of trimming a tree is worth more than the search finds, that none costs less
 // than the least budget, and which way wins a tie. None of this is compiled.
 
-import ./bans { ban_of, bans_stand_for_withholding }
+import ./bans { bans_stand_for_withholding }
 import ./cheapest { least_from }
-import ./marks { minimum_of, minimums_stand_for_marks }
+import ./marks { minimums_stand_for_marks }
+import ./options { may_choose }
 import ./outline { Outline }
 import ./rules {
   change_one, fullness, is_acceptable, is_least_budget, no_mark_is_withheld, total_cost,
   total_value, wins_tie,
 }
 import ./search { are_preferred, best_from, best_starts_at_least, best_with, preferred_from }
-import ./tables { is_at_most, may_choose }
+import ./tables { is_at_most }
 import ./tree { Choice, Node }
 
 pub proof fn nothing_is_better(nodes: [Node], outline: Outline, choices: [Choice], budget: Int) {
@@ -33,7 +34,7 @@ spec fn is_allowed_from(nodes: [Node], outline: Outline, choices: [Choice], line
     if outline.spans[index].start < line or is_cut_off {
       choices[index] == :dropped
     } else {
-      may_choose(node, minimum_of(nodes, index), ban_of(nodes, index), choices[index])
+      may_choose(nodes, index, choices[index])
     }
   }
 }

@@ -7,16 +7,14 @@
 
 part proofs/search
 
-import ./bans { Ban, are_bans, ban_of }
 import ./cheapest { least_from }
 import ./limits { are_high_enough, can_reach, find_limits, is_passed_on, the_rest_is_spare }
-import ./marks { minimum_of }
+import ./marks
+import ./options { Options, are_options, may_choose, options_of }
 import ./outline { Outline, as_much_follows }
 import ./rules { is_spare, needed_loss, no_mark_is_withheld }
 import ./stored { Decisions }
-import ./tables {
-  Combined, Step, choice_for, combine, is_at_most, is_best, is_table, may_choose, value_for,
-}
+import ./tables { Combined, Step, choice_for, combine, is_at_most, is_best, is_table, value_for }
 import ./tree { Choice, Node }
 
 pub data Solution {
@@ -37,23 +35,17 @@ pub spec fn are_within_spare(
   }
 }
 
-pub fn solve(
-  nodes: [Node],
-  outline: Outline,
-  minimums: [Choice],
-  bans: [Ban],
-  max_budget: Int,
-) -> Solution {
+pub fn solve(nodes: [Node], outline: Outline, options: [Options], max_budget: Int) -> Solution {
   proved require outline.has_largest_last(nodes), tree.values_fit(nodes), max_budget >= 0
-  proved require marks.are_minimums(nodes, minimums), rules.negative_values_fit(nodes)
-  proved require are_bans(nodes, bans), no_mark_is_withheld(nodes)
+  proved require are_options(nodes, options)
+  proved require rules.negative_values_fit(nodes), no_mark_is_withheld(nodes)
   proved require least_from(nodes, outline, 0) <= max_budget
   claim result.steps.size > 0 and result.steps[0].budget == least_from(nodes, outline, 0)
   claim is_table_for(nodes, outline, 0, result.steps, max_budget)
   claim are_best(nodes, outline, result.decisions, max_budget)
   claim are_within_spare(nodes, outline, result.decisions, max_budget)
 
-  limits = find_limits(nodes, outline, minimums, bans, max_budget)
+  limits = find_limits(nodes, outline, options, max_budget)
   var decisions = List.filled(nodes.size, Decisions.listed([]))
   var steps_from = List.filled(nodes.size + 1, List<Step>())
   steps_from[nodes.size] = [Step { budget: 0, value: 0 }]
@@ -97,14 +89,7 @@ pub fn solve(
     end = outline.spans[index].end
     proof ceiling_has_room(nodes, outline, line, line + 1)
     proof ceiling_has_room(nodes, outline, line, end)
-    combined = combine(
-      node,
-      minimums[index],
-      bans[index],
-      steps_from[line + 1],
-      steps_from[end],
-      limits[line],
-    )
+    combined = combine(node, options[index], steps_from[line + 1], steps_from[end], limits[line])
     proof combining_finds_the_best(
       nodes,
       outline,

@@ -6,8 +6,7 @@
 
 part proofs/tables
 
-import ./bans { Ban }
-import ./rules { fullness }
+import ./options { Options }
 import ./tree { Choice, Node }
 
 // `value` is the best that `budget` can buy, and no smaller budget buys as much.
@@ -20,17 +19,11 @@ pub data Decision { budget: Int, choice: Choice }
 pub data Combined { steps: List<Step>, decisions: List<Decision> }
 
 // Makes the table for the part of an outline that begins with `node`. `next` is the table for what
-// follows the node itself, and `after` is the one for what follows its whole branch. No choice
-// is made that's less than `minimum`, or that `ban` rules out.
-pub fn combine(
-  node: Node,
-  minimum: Choice,
-  ban: Ban,
-  next: [Step],
-  after: [Step],
-  limit: Int,
-) -> Combined {
+// follows the node itself, and `after` is the one for what follows its whole branch. The table
+// stops at `limit`, which is the most budget that can reach the node.
+pub fn combine(node: Node, options: Options, next: [Step], after: [Step], limit: Int) -> Combined {
   proved require node.has_valid_costs(), is_table(next), is_table(after), limit >= 0
+  proved require if options.may_summarize { node.offers(:summarized) }
   proved require max(top_value(next), top_value(after)) + node.most_worth() <= Int.max_value()
   claim is_table(result.steps)
     and top_value(result.steps) <= max(top_value(next), top_value(after)) + node.most_worth()
@@ -43,8 +36,7 @@ pub fn combine(
   claim every b in 0..=limit {
     is_best(
       node,
-      minimum,
-      ban,
+      options,
       next,
       after,
       b,
@@ -54,15 +46,16 @@ pub fn combine(
   }
 
   var keep = Offer {}, summarize = Offer {}, drop = Offer {}
-  if ban != :everything {
+  if options.may_keep {
     keep = Offer { cost: node.cost, value: node.value, rest: next }
   }
 
-  if minimum != :kept and ban == :unbanned and node.summary is some(summary) {
+  if options.may_summarize {
+    summary = node.summary else panic("only a node with a summary may be summarized")
     summarize = Offer { cost: summary.cost, value: summary.value, rest: after }
   }
 
-  if minimum == :dropped { drop = Offer { cost: 0, value: 0, rest: after } }
+  if options.may_drop { drop = Offer { cost: 0, value: 0, rest: after } }
 
   // Each pass jumps to the next budget at which one of the offers changes.
   var steps = List<Step>(), decisions = List<Decision>(), budget = 0
@@ -70,11 +63,11 @@ pub fn combine(
     invariant 0 <= budget <= limit
 
     // Each offer stands for one choice, and has kept up with the budget.
-    invariant keep.is_for(node, minimum, ban, :kept, next)
+    invariant keep.is_for(node, options, :kept, next)
       and keep.is_ready_for(budget)
-      and summarize.is_for(node, minimum, ban, :summarized, after)
+      and summarize.is_for(node, options, :summarized, after)
       and summarize.is_ready_for(budget)
-      and drop.is_for(node, minimum, ban, :dropped, after)
+      and drop.is_for(node, options, :dropped, after)
       and drop.is_ready_for(budget)
 
     invariant is_table(steps)
@@ -88,7 +81,7 @@ pub fn combine(
     }
 
     invariant every b in 0..budget {
-      is_best(node, minimum, ban, next, after, b, choice_for(decisions, b), value_for(steps, b))
+      is_best(node, options, next, after, b, choice_for(decisions, b), value_for(steps, b))
     }
 
     decreases limit - budget
@@ -101,7 +94,7 @@ pub fn combine(
 
     spec found = best.choice.map(_ => best.value)
     prove every b in budget..=best.until {
-      is_best(node, minimum, ban, next, after, b, best.choice else :dropped, found)
+      is_best(node, options, next, after, b, best.choice else :dropped, found)
     }
 
     // The value can't fall, since the last choice can still be afforded.

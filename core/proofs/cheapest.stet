@@ -10,11 +10,11 @@ pub spec fn least_from(nodes: [Node], outline: Outline, line: Int) -> Int {
 
   if line == nodes.size { return 0 }
   index = outline.order[line]
-  (node, minimum) = (nodes[index], minimum_of(nodes, index))
+  node = nodes[index]
   after = least_from(nodes, outline, outline.spans[index].end)
-  if minimum == :dropped { return after }
+  if may_choose(nodes, index, :dropped) { return after }
   kept = node.price(:kept) + least_from(nodes, outline, line + 1)
-  if minimum == :kept or ban_of(nodes, index) != :unbanned or node.summary is none { return kept }
+  if not may_choose(nodes, index, :summarized) { return kept }
   min(kept, node.price(:summarized) + after)
 }
 
@@ -23,7 +23,7 @@ pub spec fn cheapest_choice(nodes: [Node], outline: Outline, line: Int) -> Choic
   require outline.fits(nodes), 0 <= line < nodes.size
 
   index = outline.order[line]
-  if minimum_of(nodes, index) == :dropped { return :dropped }
+  if may_choose(nodes, index, :dropped) { return :dropped }
   kept = nodes[index].cost + least_from(nodes, outline, line + 1)
   if least_from(nodes, outline, line) == kept { :kept } else { :summarized }
 }

@@ -21,15 +21,13 @@ pub spec fn is_passed_on(nodes: [Node], outline: Outline, limits: [Int], line: I
   require outline.fits(nodes), limits.size == nodes.size + 1, 0 <= line < nodes.size
 
   index = outline.order[line]
-  (node, minimum, ban) = (nodes[index], minimum_of(nodes, index), ban_of(nodes, index))
+  node = nodes[index]
   end = outline.spans[index].end
-  (if may_choose(node, minimum, ban, :kept) {
-    limits[line] - node.price(:kept) <= limits[line + 1]
-  })
-    and (if may_choose(node, minimum, ban, :summarized) {
+  (if may_choose(nodes, index, :kept) { limits[line] - node.price(:kept) <= limits[line + 1] })
+    and (if may_choose(nodes, index, :summarized) {
       limits[line] - node.price(:summarized) <= limits[end]
     })
-    and if may_choose(node, minimum, ban, :dropped) { limits[line] <= limits[end] }
+    and if may_choose(nodes, index, :dropped) { limits[line] <= limits[end] }
 }
 
 // A trimming that has got as far as this line, and has broken no rule yet.
@@ -91,7 +89,7 @@ proof fn choosing_goes_on(
   spec following = if choice == :kept { line + 1 } else { outline.spans[index].end }
   spec longer = choices.with_item_at(index, choice)
 
-  require may_choose(nodes[index], minimum_of(nodes, index), ban_of(nodes, index), choice)
+  require may_choose(nodes, index, choice)
 
   claim is_done_until(nodes, outline, longer, following)
   claim total_cost(nodes, longer) == total_cost(nodes, choices) + nodes[index].price(choice)
@@ -112,7 +110,7 @@ proof fn choosing_reaches(
   spec index = outline.order[line]
   spec following = if choice == :kept { line + 1 } else { outline.spans[index].end }
   spec rest = left - nodes[index].price(choice)
-  claim if may_choose(nodes[index], minimum_of(nodes, index), ban_of(nodes, index), choice) {
+  claim if may_choose(nodes, index, choice) {
     can_reach(nodes, outline, following, budget, rest)
   } by {
     prove every choices: List<Choice> {

@@ -33,7 +33,7 @@ pub spec fn best_with(
 
   index = outline.order[line]
   node = nodes[index]
-  if not may_choose(node, minimum_of(nodes, index), ban_of(nodes, index), choice) { return none }
+  if not may_choose(nodes, index, choice) { return none }
   following = if choice == :kept { line + 1 } else { outline.spans[index].end }
   rest = best_from(nodes, outline, following, budget - node.price(choice)) else return none
   node.worth(choice) + rest
@@ -309,8 +309,7 @@ proof fn combining_finds_the_best(
   require every b in 0..=limits[line] {
     is_best(
       nodes[index],
-      minimum_of(nodes, index),
-      ban_of(nodes, index),
+      options_of(nodes, index),
       next,
       after,
       b,

@@ -42,10 +42,6 @@ pub spec fn is_at_most(a: Int?, b: Int?) -> Bool {
   if a is some(low) { b is some(high) and low <= high } else { true }
 }
 
-pub spec fn may_choose(node: Node, minimum: Choice, ban: Ban, choice: Choice) -> Bool {
-  node.offers(choice) and fullness(choice) >= fullness(minimum) and ban.allows(choice)
-}
-
 // What `value` comes to along with what's bought from `rest`, unless that's too low for an Int.
 spec fn total_with(value: Int, rest: [Step], budget: Int) -> Int? {
   bought = value_for(rest, budget) else return none
@@ -55,14 +51,13 @@ spec fn total_with(value: Int, rest: [Step], budget: Int) -> Int? {
 // What a choice is worth along with the rest of the outline, if it can be made.
 pub spec fn outcome(
   node: Node,
-  minimum: Choice,
-  ban: Ban,
+  options: Options,
   next: [Step],
   after: [Step],
   budget: Int,
   choice: Choice,
 ) -> Int? {
-  if not may_choose(node, minimum, ban, choice) { return none }
+  if not options.allows(choice) { return none }
   total_with(
     node.worth(choice),
     if choice == :kept { next } else { after },
@@ -73,17 +68,16 @@ pub spec fn outcome(
 // No choice is worth more, and no fuller one is worth as much.
 pub spec fn is_best(
   node: Node,
-  minimum: Choice,
-  ban: Ban,
+  options: Options,
   next: [Step],
   after: [Step],
   budget: Int,
   choice: Choice,
   value: Int?,
 ) -> Bool {
-  kept = outcome(node, minimum, ban, next, after, budget, :kept)
-  summarized = outcome(node, minimum, ban, next, after, budget, :summarized)
-  dropped = outcome(node, minimum, ban, next, after, budget, :dropped)
+  kept = outcome(node, options, next, after, budget, :kept)
+  summarized = outcome(node, options, next, after, budget, :summarized)
+  dropped = outcome(node, options, next, after, budget, :dropped)
   is_at_most(kept, value)
     and is_at_most(summarized, value)
     and is_at_most(dropped, value)
@@ -94,17 +88,8 @@ pub spec fn is_best(
     })
 }
 
-spec fn Offer.is_for(
-  self,
-  node: Node,
-  minimum: Choice,
-  ban: Ban,
-  choice: Choice,
-  rest: [Step],
-) -> Bool {
-  if not may_choose(node, minimum, ban, choice) {
-    return @cost == 0 and @value == 0 and @rest.is_empty()
-  }
+spec fn Offer.is_for(self, node: Node, options: Options, choice: Choice, rest: [Step]) -> Bool {
+  if not options.allows(choice) { return @cost == 0 and @value == 0 and @rest.is_empty() }
 
   @cost == node.price(choice) and @value == node.worth(choice) and @rest == rest
 }
