@@ -2,9 +2,12 @@
 
 part proofs/cheapest
 
+import ./marks
 import ./options { Options, are_options, may_choose }
 import ./outline { Outline }
+import ./rules { no_mark_is_withheld, total_cost }
 import ./tree { Choice, Node }
+import ./walk { choosing_goes_on, is_done_until, line_after }
 
 // The smallest cost of meeting every mark despite the bans, or none if that doesn't fit in an Int.
 pub fn find_least_budget(nodes: [Node], outline: Outline, options: [Options]) -> Int? {

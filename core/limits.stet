@@ -7,13 +7,12 @@
 
 part proofs/limits
 
-import ./bans
-import ./cheapest { least_from }
-import ./marks { gets_its_minimum }
+import ./cheapest { finished, least_from }
 import ./options { Options, are_options, may_choose }
 import ./outline { Outline }
-import ./rules { is_allowed, is_spare, no_mark_is_withheld, total_cost }
+import ./rules { is_spare, no_mark_is_withheld, total_cost }
 import ./tree { Choice, Node }
+import ./walk { a_whole_walk_is_acceptable, choosing_goes_on, is_done_until, line_after }
 
 // Each line has a limit, and so does the outline's end. It's 0 for a line that's out of reach.
 pub fn find_limits(

@@ -1,4 +1,6 @@
 import ./tree { Summary }
+import ./marks
+import ./bans
 
 // Each of these trees is given in the order of its outline.
 fn limits_of(nodes: [Node], max_budget: Int) -> List<Int> {

@@ -1,8 +1,8 @@
 // Proves that no way of trimming a tree is worth more than the search finds, that none costs less
 // than the least budget, and which way wins a tie. None of this is compiled.
 
-import ./bans { bans_stand_for_withholding }
-import ./cheapest { least_from }
+import ./bans
+import ./cheapest { finished, least_from }
 import ./marks { minimums_stand_for_marks }
 import ./options { may_choose }
 import ./outline { Outline }
@@ -13,6 +13,7 @@ import ./rules {
 import ./search { are_preferred, best_from, best_starts_at_least, best_with, preferred_from }
 import ./tables { is_at_most }
 import ./tree { Choice, Node }
+import ./walk { a_whole_walk_is_acceptable, line_after }
 
 pub proof fn nothing_is_better(nodes: [Node], outline: Outline, choices: [Choice], budget: Int) {
   require outline.fits(nodes), is_acceptable(nodes, choices), total_cost(nodes, choices) <= budget
@@ -57,7 +58,7 @@ proof fn nothing_is_better_from(
   if line < nodes.size {
     index = outline.order[line]
     choice = choices[index]
-    following = if choice == :kept { line + 1 } else { outline.spans[index].end }
+    following = line_after(nodes, outline, line, choice)
     prove every skipped in line + 1..following { choices[outline.order[skipped]] == :dropped }
 
     rest = choices.with_item_at(index, :dropped)
@@ -115,7 +116,7 @@ proof fn ties_go_to_the_fuller_from(
 
   index = outline.order[line]
   choice = other[index]
-  following = if choice == :kept { line + 1 } else { outline.spans[index].end }
+  following = line_after(nodes, outline, line, choice)
   prove every skipped in line + 1..following { other[outline.order[skipped]] == :dropped }
 
   rest = other.with_item_at(index, :dropped)
@@ -134,31 +135,14 @@ pub proof fn nothing_is_cheaper(nodes: [Node], outline: Outline) {
   require outline.fits(nodes), no_mark_is_withheld(nodes)
   claim is_least_budget(nodes, least_from(nodes, outline, 0))
 
-  minimums_stand_for_marks(nodes, cheapest_from(nodes, outline, 0))
-  bans_stand_for_withholding(nodes, cheapest_from(nodes, outline, 0))
+  whole = finished(nodes, outline, nodes.map(_ => Choice.dropped), 0)
+  a_whole_walk_is_acceptable(nodes, outline, whole)
   prove every other: List<Choice> {
     if is_acceptable(nodes, other) { total_cost(nodes, other) >= least_from(nodes, outline, 0) }
   } by {
     nothing_is_better(nodes, outline, other, total_cost(nodes, other))
     best_starts_at_least(nodes, outline, 0, total_cost(nodes, other))
   }
-}
-
-// A way that shows that the least budget is enough.
-spec fn cheapest_from(nodes: [Node], outline: Outline, line: Int) -> [Choice] {
-  require outline.fits(nodes), no_mark_is_withheld(nodes), 0 <= line <= nodes.size
-  claim is_allowed_from(nodes, outline, result, line)
-    and total_cost(nodes, result) == least_from(nodes, outline, line)
-  decreases nodes.size - line
-
-  if line == nodes.size { return nodes.map(_ => Choice.dropped) }
-  index = outline.order[line]
-  choice = cheapest.cheapest_choice(nodes, outline, line)
-  rest =
-    cheapest_from(nodes, outline, if choice == :kept { line + 1 } else { outline.spans[index].end })
-  proof marks.needed_nodes_may_be_kept(nodes, index)
-  proof change_one(nodes, rest, index, choice)
-  rest.with_item_at(index, choice)
 }
 
 // A mark in a withheld branch can't be met at any budget.

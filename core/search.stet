@@ -16,6 +16,7 @@ import ./rules { is_spare, needed_loss, no_mark_is_withheld }
 import ./stored { Decisions }
 import ./tables { Combined, Step, choice_for, combine, is_at_most, is_best, is_table, value_for }
 import ./tree { Choice, Node }
+import ./walk { line_after }
 
 pub data Solution {
   // The table for the whole tree.

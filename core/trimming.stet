@@ -2,13 +2,12 @@
 
 part proofs/trimming
 
-import ./bans
-import ./marks { gets_its_minimum }
 import ./outline { Outline }
-import ./rules { depth_of, is_allowed, meets_marks, total_cost, total_value }
+import ./rules { depth_of, is_acceptable, is_allowed, total_cost, total_value }
 import ./search { are_best, are_preferred, best_from, lead_right, preferred_from }
 import ./stored { Decisions }
 import ./tree { Choice, Node }
+import ./walk { a_whole_walk_is_acceptable, choosing_goes_on, is_done_until }
 
 pub data Trimmed {
   cost: Int,
@@ -31,9 +30,7 @@ pub fn choose(
 ) -> List<Choice> {
   proved require budget >= 0, are_best(nodes, outline, decisions, budget)
   proved require best_from(nodes, outline, 0, budget) is not none
-  claim is_allowed(nodes, result)
-  claim meets_marks(nodes, result)
-  claim rules.withholds(nodes, result)
+  claim is_acceptable(nodes, result)
   claim total_cost(nodes, result) <= budget
   claim total_value(nodes, result) == best_from(nodes, outline, 0, budget)
   claim are_preferred(nodes, outline, result, budget)
@@ -41,25 +38,16 @@ pub fn choose(
   var choices = List.filled(nodes.size, Choice.dropped)
   var left = budget, line = 0
   while line < nodes.size {
+    invariant 0 <= line <= nodes.size
+    invariant is_done_until(nodes, outline, choices, line)
+
     // Nothing is overspent.
-    invariant 0 <= line <= nodes.size and 0 <= left <= budget
+    invariant 0 <= left <= budget and total_cost(nodes, choices) + left == budget
 
-    // The choices so far break no rule.
-    invariant is_allowed(nodes, choices)
-    invariant bans.obeys_bans(nodes, choices)
-    invariant every other, span in outline.spans {
-      (if span.start >= line { choices[other] == :dropped })
-        and if span.start < line < span.end { choices[other] == :kept }
-    }
-
-    invariant total_cost(nodes, choices) + left == budget
+    // The choices so far begin the best trimming, and the decisions lead to the rest of it.
     invariant lead_right(nodes, outline, decisions, line, left)
     invariant best_from(nodes, outline, line, left) is some(rest)
       and best_from(nodes, outline, 0, budget) == total_value(nodes, choices) + rest
-
-    invariant every other, span in outline.spans {
-      if span.start < line { gets_its_minimum(nodes, choices, other) }
-    }
 
     invariant every at, other in outline.order {
       preferred_from(nodes, outline, 0, budget, at)
@@ -69,13 +57,13 @@ pub fn choose(
     index = outline.order[line]
     choice = decisions[line].choice_at(left)
     proof rules.change_one(nodes, choices, index, choice)
+    proof choosing_goes_on(nodes, outline, choices, line, choice)
     choices[index] = choice
     left -= nodes[index].cost_if(choice)
     line = if choice == :kept { line + 1 } else { outline.spans[index].end }
   }
 
-  proof marks.minimums_stand_for_marks(nodes, choices)
-  proof bans.bans_stand_for_withholding(nodes, choices)
+  proof a_whole_walk_is_acceptable(nodes, outline, choices)
   choices
 }
 

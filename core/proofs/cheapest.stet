@@ -19,13 +19,34 @@ pub spec fn least_from(nodes: [Node], outline: Outline, line: Int) -> Int {
 }
 
 // What to do with this line's node, to spend no more than that.
-pub spec fn cheapest_choice(nodes: [Node], outline: Outline, line: Int) -> Choice {
+spec fn cheapest_choice(nodes: [Node], outline: Outline, line: Int) -> Choice {
   require outline.fits(nodes), 0 <= line < nodes.size
 
   index = outline.order[line]
   if may_choose(nodes, index, :dropped) { return :dropped }
   kept = nodes[index].cost + least_from(nodes, outline, line + 1)
   if least_from(nodes, outline, line) == kept { :kept } else { :summarized }
+}
+
+// Finishes a trimming as cheaply as the marks allow.
+pub spec fn finished(nodes: [Node], outline: Outline, choices: [Choice], line: Int) -> [Choice] {
+  require outline.fits(nodes), no_mark_is_withheld(nodes), 0 <= line <= nodes.size
+  require is_done_until(nodes, outline, choices, line)
+  claim is_done_until(nodes, outline, result, nodes.size)
+  claim total_cost(nodes, result) == total_cost(nodes, choices) + least_from(nodes, outline, line)
+  claim every index, choice in choices {
+    if choice == :kept { result[index] == :kept }
+  }
+
+  decreases nodes.size - line
+
+  if line == nodes.size { return choices }
+  index = outline.order[line]
+  choice = cheapest_choice(nodes, outline, line)
+  proof marks.needed_nodes_may_be_kept(nodes, index)
+  proof choosing_goes_on(nodes, outline, choices, line, choice)
+  following = line_after(nodes, outline, line, choice)
+  finished(nodes, outline, choices.with_item_at(index, choice), following)
 }
 
 // No choice inside a branch makes what follows the branch any cheaper.

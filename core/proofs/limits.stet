@@ -21,28 +21,11 @@ pub spec fn is_passed_on(nodes: [Node], outline: Outline, limits: [Int], line: I
   require outline.fits(nodes), limits.size == nodes.size + 1, 0 <= line < nodes.size
 
   index = outline.order[line]
-  node = nodes[index]
-  end = outline.spans[index].end
-  (if may_choose(nodes, index, :kept) { limits[line] - node.price(:kept) <= limits[line + 1] })
-    and (if may_choose(nodes, index, :summarized) {
-      limits[line] - node.price(:summarized) <= limits[end]
-    })
-    and if may_choose(nodes, index, :dropped) { limits[line] <= limits[end] }
-}
-
-// A trimming that has got as far as this line, and has broken no rule yet.
-pub spec fn is_done_until(nodes: [Node], outline: Outline, choices: [Choice], line: Int) -> Bool {
-  require outline.fits(nodes)
-
-  is_allowed(nodes, choices)
-    and bans.obeys_bans(nodes, choices)
-    and (every index, span in outline.spans {
-      (if span.start >= line { choices[index] == :dropped })
-        and if span.start < line < span.end { choices[index] == :kept }
-    })
-    and every index, span in outline.spans {
-      if span.start < line { gets_its_minimum(nodes, choices, index) }
+  every choice in Choice.all {
+    if may_choose(nodes, index, choice) {
+      limits[line] - nodes[index].price(choice) <= limits[line_after(nodes, outline, line, choice)]
     }
+  }
 }
 
 // Unless `left` is nothing, some trimming gets to this line with that much of the budget.
@@ -76,27 +59,6 @@ proof fn the_start_is_reached(nodes: [Node], outline: Outline, budget: Int) {
   reaches_by(nodes, outline, nodes.map(_ => Choice.dropped), 0, budget, budget)
 }
 
-proof fn choosing_goes_on(
-  nodes: [Node],
-  outline: Outline,
-  choices: [Choice],
-  line: Int,
-  choice: Choice,
-) {
-  require outline.fits(nodes), 0 <= line < nodes.size, is_done_until(nodes, outline, choices, line)
-
-  spec index = outline.order[line]
-  spec following = if choice == :kept { line + 1 } else { outline.spans[index].end }
-  spec longer = choices.with_item_at(index, choice)
-
-  require may_choose(nodes, index, choice)
-
-  claim is_done_until(nodes, outline, longer, following)
-  claim total_cost(nodes, longer) == total_cost(nodes, choices) + nodes[index].price(choice)
-
-  rules.change_one(nodes, choices, index, choice)
-}
-
 proof fn choosing_reaches(
   nodes: [Node],
   outline: Outline,
@@ -108,7 +70,7 @@ proof fn choosing_reaches(
   require outline.fits(nodes), 0 <= line < nodes.size, can_reach(nodes, outline, line, budget, left)
 
   spec index = outline.order[line]
-  spec following = if choice == :kept { line + 1 } else { outline.spans[index].end }
+  spec following = line_after(nodes, outline, line, choice)
   spec rest = left - nodes[index].price(choice)
   claim if may_choose(nodes, index, choice) {
     can_reach(nodes, outline, following, budget, rest)
@@ -122,27 +84,6 @@ proof fn choosing_reaches(
       choosing_goes_on(nodes, outline, choices, line, choice)
     }
   }
-}
-
-// Finishes a trimming as cheaply as the marks allow.
-spec fn finished(nodes: [Node], outline: Outline, choices: [Choice], line: Int) -> [Choice] {
-  require outline.fits(nodes), no_mark_is_withheld(nodes), 0 <= line <= nodes.size
-  require is_done_until(nodes, outline, choices, line)
-  claim is_done_until(nodes, outline, result, nodes.size)
-  claim total_cost(nodes, result) == total_cost(nodes, choices) + least_from(nodes, outline, line)
-  claim every index, choice in choices {
-    if choice == :kept { result[index] == :kept }
-  }
-
-  decreases nodes.size - line
-
-  if line == nodes.size { return choices }
-  index = outline.order[line]
-  choice = cheapest.cheapest_choice(nodes, outline, line)
-  proof marks.needed_nodes_may_be_kept(nodes, index)
-  proof choosing_goes_on(nodes, outline, choices, line, choice)
-  following = if choice == :kept { line + 1 } else { outline.spans[index].end }
-  finished(nodes, outline, choices.with_item_at(index, choice), following)
 }
 
 proof fn spares_by(nodes: [Node], choices: [Choice], index: Int, budget: Int, amount: Int) {
@@ -174,8 +115,7 @@ pub proof fn the_rest_is_spare(
     }
   } by {
     whole = finished(nodes, outline, choices, line)
-    marks.minimums_stand_for_marks(nodes, whole)
-    bans.bans_stand_for_withholding(nodes, whole)
+    a_whole_walk_is_acceptable(nodes, outline, whole)
     spares_by(nodes, whole, outline.order[line], budget, amount)
   }
 }

@@ -34,7 +34,7 @@ pub spec fn best_with(
   index = outline.order[line]
   node = nodes[index]
   if not may_choose(nodes, index, choice) { return none }
-  following = if choice == :kept { line + 1 } else { outline.spans[index].end }
+  following = line_after(nodes, outline, line, choice)
   rest = best_from(nodes, outline, following, budget - node.price(choice)) else return none
   node.worth(choice) + rest
 }
@@ -75,7 +75,7 @@ pub spec fn preferred_from(
   choice = preferred(nodes, outline, line, budget)
   if at == line { return choice }
   index = outline.order[line]
-  following = if choice == :kept { line + 1 } else { outline.spans[index].end }
+  following = line_after(nodes, outline, line, choice)
   preferred_from(nodes, outline, following, budget - nodes[index].price(choice), at)
 }
 
@@ -145,7 +145,7 @@ pub spec fn lead_right(
   if not decisions[line].is_valid() { return false }
   index = outline.order[line]
   choice = decisions[line].choice_for(budget)
-  following = if choice == :kept { line + 1 } else { outline.spans[index].end }
+  following = line_after(nodes, outline, line, choice)
   is_right_choice(nodes, outline, line, budget, choice)
     and lead_right(nodes, outline, decisions, following, budget - nodes[index].price(choice))
 }
@@ -169,7 +169,7 @@ proof fn limits_are_enough(
   if line < nodes.size and best_from(nodes, outline, line, budget) is not none {
     index = outline.order[line]
     choice = decisions[line].choice_for(budget)
-    following = if choice == :kept { line + 1 } else { outline.spans[index].end }
+    following = line_after(nodes, outline, line, choice)
     limits_are_enough(
       nodes,
       outline,
