@@ -5,7 +5,7 @@
 // has to merge tables, which takes linear time. Sharing a budget between the separate tables of two
 // siblings would take quadratic time.
 
-part proofs/search
+part proofs/search, proofs/few_tables, proofs/small_tables
 
 import ./cheapest { least_from }
 import ./limits { are_high_enough, can_reach, find_limits, is_passed_on, the_rest_is_spare }
@@ -23,17 +23,6 @@ pub data Solution {
   steps: List<Step>,
   // For each line, what to do with its node, by the budget that's left when it's reached.
   decisions: List<Decisions>,
-}
-
-pub spec fn are_within_spare(
-  nodes: [Node],
-  outline: Outline,
-  decisions: [Decisions],
-  max_budget: Int,
-) -> Bool {
-  outline.fits(nodes) and decisions.size == nodes.size and every line, index in outline.order {
-    is_spare(nodes, index, max_budget, 32 * (decisions[line].size() - 1))
-  }
 }
 
 pub fn solve(nodes: [Node], outline: Outline, options: [Options], max_budget: Int) -> Solution {
