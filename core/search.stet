@@ -14,7 +14,9 @@ import ./options { Options, are_options, may_choose, options_of }
 import ./outline { Outline, as_much_follows }
 import ./rules { is_spare, needed_loss, no_mark_is_withheld }
 import ./stored { Decisions }
-import ./tables { Combined, Step, choice_for, combine, is_at_most, is_best, is_table, value_for }
+import ./tables {
+  Combined, Step, choice_for, combine, is_at_most, is_best, is_table, top_value, value_for,
+}
 import ./tree { Choice, Node }
 import ./walk { line_after }
 
@@ -26,10 +28,8 @@ pub data Solution {
 }
 
 pub fn solve(nodes: [Node], outline: Outline, options: [Options], max_budget: Int) -> Solution {
-  proved require outline.has_largest_last(nodes), tree.values_fit(nodes), max_budget >= 0
-  proved require are_options(nodes, options)
-  proved require rules.negative_values_fit(nodes), no_mark_is_withheld(nodes)
-  proved require least_from(nodes, outline, 0) <= max_budget
+  proved require outline.has_largest_last(nodes), is_solvable(nodes), are_options(nodes, options)
+  proved require 0 <= least_from(nodes, outline, 0) <= max_budget
   claim result.steps.size > 0 and result.steps[0].budget == least_from(nodes, outline, 0)
   claim is_table_for(nodes, outline, 0, result.steps, max_budget)
   claim are_best(nodes, outline, result.decisions, max_budget)
@@ -41,80 +41,75 @@ pub fn solve(nodes: [Node], outline: Outline, options: [Options], max_budget: In
   steps_from[nodes.size] = [Step { budget: 0, value: 0 }]
 
   for line in reverse 0..nodes.size {
-    // The tables that are still to be read are right.
-    invariant is_table_for(nodes, outline, line, steps_from[line], limits[line])
-    invariant every span in outline.spans {
-      if span.start < line <= span.end {
-        is_table_for(nodes, outline, span.end, steps_from[span.end], limits[span.end])
-      }
-    }
+    invariant are_right_from(nodes, outline, limits, line, steps_from, decisions)
 
-    invariant every at, steps in steps_from {
-      tables.top_value(steps) <= ceiling(nodes, outline, at)
-    }
+    // No answer depends on the rest, but README.md's bounds on memory do. Few tables are held.
+    invariant are_all_needed(outline, line, steps_from) and are_few(nodes, steps_from)
 
-    invariant every done in line..nodes.size {
-      are_best_for(nodes, outline, done, decisions[done], limits[done])
-    }
+    // Each table is small, and so is what's kept of each node's choices.
+    invariant tables_are_within_spare(nodes, outline, steps_from, max_budget)
+      and are_within_spare(nodes, outline, decisions, max_budget)
 
-    // No answer depends on the next two, but memory does. Only the tables that will be read again
-    // are held.
-    invariant are_all_needed(outline, line, steps_from)
-
-    // There are at most log2(nodes.size + 1) + 1 of them.
-    invariant 2.power(count_held(steps_from)) <= 2 * (nodes.size + 1)
-
-    // Time depends on this one too. After its first step, a node's table has no more steps than
-    // there's budget to spare for that node.
-    invariant every at, other in outline.order {
-      is_spare(nodes, other, max_budget, steps_from[at].size - 1)
-    }
-
-    invariant every at, other in outline.order {
-      is_spare(nodes, other, max_budget, 32 * (decisions[at].size() - 1))
-    }
-
-    index = outline.order[line]
-    node = nodes[index]
-    end = outline.spans[index].end
-    proof ceiling_has_room(nodes, outline, line, line + 1)
-    proof ceiling_has_room(nodes, outline, line, end)
-    combined = combine(node, options[index], steps_from[line + 1], steps_from[end], limits[line])
-    proof combining_finds_the_best(
-      nodes,
-      outline,
-      line,
-      steps_from[line + 1],
-      steps_from[end],
-      combined,
-      limits,
-    )
-    prove is_table_for(nodes, outline, line, combined.steps, limits[line])
-    steps_from[line] = take combined.steps
-    decisions[line] = Decisions.of(combined.decisions)
-    proof sizes_are_within_spare(
-      nodes,
-      outline,
-      line,
-      steps_from[line],
-      decisions[line],
-      max_budget,
-      limits[line],
-    )
-    prove are_best_for(nodes, outline, line, decisions[line], limits[line])
-
-    // Tables are large, so one is only kept while the branch of an ancestor ends at its line.
-    // In an outline that has the largest branches last, those are few however deep the tree is.
-    if line + 1 < end { steps_from[line + 1] = [] }
-    is_last_child = node.parent is some(parent) and outline.spans[parent].end == end
-    if not is_last_child { steps_from[end] = [] }
+    (steps_from[line], decisions[line]) =
+      solve_line(nodes, outline, options, limits, line, steps_from)
+    release_tables(nodes, outline, line, edit steps_from)
     proof few_are_needed(nodes, outline, line, steps_from)
   }
 
-  proof table_starts_at_least(nodes, outline, steps_from[0], max_budget)
-  prove every budget in 0..=max_budget { lead_right(nodes, outline, decisions, 0, budget) } by {
-    limits_are_enough(nodes, outline, limits, decisions, 0, budget)
-  }
-
+  proof right_from_the_top(nodes, outline, limits, steps_from, decisions, max_budget)
   Solution { steps: steps_from[0], decisions }
+}
+
+// Makes one line's table and decisions, from the tables of the lines that its choices lead to.
+fn solve_line(
+  nodes: [Node],
+  outline: Outline,
+  options: [Options],
+  limits: [Int],
+  line: Int,
+  steps_from: [List<Step>],
+) -> (List<Step>, Decisions) {
+  proved require outline.fits(nodes), is_solvable(nodes), are_options(nodes, options)
+  proved require 0 <= line < nodes.size,
+    tables_are_right(nodes, outline, limits, line + 1, steps_from)
+
+  spec max_budget = limits[0]
+
+  proved require are_high_enough(nodes, outline, limits, max_budget)
+  proved require can_reach(nodes, outline, line, max_budget, limits[line])
+
+  // They're right.
+  claim is_table_for(nodes, outline, line, result.0, limits[line])
+  claim top_value(result.0) <= ceiling(nodes, outline, line)
+  claim are_best_for(nodes, outline, line, result.1, limits[line])
+
+  // They're small.
+  claim table_is_small(nodes, outline.order[line], result.0, max_budget)
+  claim decisions_are_small(nodes, outline.order[line], result.1, max_budget)
+
+  index = outline.order[line]
+  end = outline.spans[index].end
+  next = steps_from[line + 1]
+  after = steps_from[end]
+  proof ceiling_has_room(nodes, outline, line, line + 1)
+  proof ceiling_has_room(nodes, outline, line, end)
+  combined = combine(nodes[index], options[index], next, after, limits[line])
+  decisions = Decisions.of(combined.decisions)
+
+  proof combining_finds_the_best(nodes, outline, line, next, after, combined, limits)
+  prove is_table_for(nodes, outline, line, combined.steps, limits[line])
+  proof both_are_small(nodes, outline, line, combined.steps, decisions, max_budget, limits[line])
+  (take combined.steps, decisions)
+}
+
+// Tables are large, so once `line` has read one, it's only kept if the branch of an ancestor ends
+// there. In an outline that has the largest branches last, those are few however deep the tree is.
+fn release_tables(nodes: [Node], outline: Outline, line: Int, edit steps_from: [List<Step>]) {
+  proved require outline.fits(nodes), 0 <= line < nodes.size, steps_from.size == nodes.size + 1
+
+  index = outline.order[line]
+  end = outline.spans[index].end
+  if line + 1 < end { steps_from[line + 1] = [] }
+  is_last_child = nodes[index].parent is some(parent) and outline.spans[parent].end == end
+  if not is_last_child { steps_from[end] = [] }
 }

@@ -11,6 +11,11 @@ spec fn are_all_needed(outline: Outline, line: Int, steps_from: [List<Step>]) ->
   }
 }
 
+// At most log2(nodes.size + 1) + 1 tables are held.
+spec fn are_few(nodes: [Node], steps_from: [List<Step>]) -> Bool {
+  2.power(count_held(steps_from)) <= 2 * (nodes.size + 1)
+}
+
 spec fn count_held(steps_from: [List<Step>]) -> Int {
   steps_from.count(steps => not steps.is_empty())
 }
@@ -29,7 +34,7 @@ spec fn are_spread_out(line: Int, steps_from: [List<Step>]) -> Bool {
 proof fn few_are_needed(nodes: [Node], outline: Outline, line: Int, steps_from: [List<Step>]) {
   require outline.has_largest_last(nodes), 0 <= line <= nodes.size
   require steps_from.size == nodes.size + 1, are_all_needed(outline, line, steps_from)
-  claim 2.power(count_held(steps_from)) <= 2 * (nodes.size + 1)
+  claim are_few(nodes, steps_from)
 
   prove every inner, span in outline.spans {
     every outer, around in outline.spans {

@@ -2,6 +2,11 @@
 
 part of search
 
+// No total of values can overflow, and the marks can be met at some budget.
+pub spec fn is_solvable(nodes: [Node]) -> Bool {
+  tree.is_well_formed(nodes) and rules.negative_values_fit(nodes) and no_mark_is_withheld(nodes)
+}
+
 // The most that a budget can buy from this line on, if the ancestors of its node are kept.
 // It's none if the budget is too small to meet the marks.
 pub spec fn best_from(nodes: [Node], outline: Outline, line: Int, budget: Int) -> Int? {
@@ -113,6 +118,45 @@ pub spec fn are_best_for(
   decisions.is_valid() and every budget in 0..=limit {
     is_right_choice(nodes, outline, line, budget, decisions.choice_for(budget))
   }
+}
+
+// The search has got back as far as this line, and has made no mistake.
+spec fn are_right_from(
+  nodes: [Node],
+  outline: Outline,
+  limits: [Int],
+  line: Int,
+  steps_from: [List<Step>],
+  decisions: [Decisions],
+) -> Bool {
+  require outline.fits(nodes), 0 <= line <= nodes.size
+
+  tables_are_right(nodes, outline, limits, line, steps_from)
+    and decisions.size == nodes.size
+    and every done in line..nodes.size {
+      are_best_for(nodes, outline, done, decisions[done], limits[done])
+    }
+}
+
+// The tables that the lines before this one will read are right, and none is over its ceiling.
+spec fn tables_are_right(
+  nodes: [Node],
+  outline: Outline,
+  limits: [Int],
+  line: Int,
+  steps_from: [List<Step>],
+) -> Bool {
+  require outline.fits(nodes), 0 <= line <= nodes.size
+
+  limits.size == nodes.size + 1
+    and steps_from.size == nodes.size + 1
+    and is_table_for(nodes, outline, line, steps_from[line], limits[line])
+    and (every span in outline.spans {
+      if span.start < line <= span.end {
+        is_table_for(nodes, outline, span.end, steps_from[span.end], limits[span.end])
+      }
+    })
+    and every at, steps in steps_from { top_value(steps) <= ceiling(nodes, outline, at) }
 }
 
 // Any choice will do where the budget is too small, since trimming never gets there.
@@ -250,14 +294,28 @@ pub proof fn best_starts_at_least(nodes: [Node], outline: Outline, line: Int, bu
   }
 }
 
-proof fn table_starts_at_least(nodes: [Node], outline: Outline, steps: [Step], max_budget: Int) {
-  require outline.fits(nodes), is_table_for(nodes, outline, 0, steps, max_budget)
+proof fn right_from_the_top(
+  nodes: [Node],
+  outline: Outline,
+  limits: [Int],
+  steps_from: [List<Step>],
+  decisions: [Decisions],
+  max_budget: Int,
+) {
+  require outline.fits(nodes), are_high_enough(nodes, outline, limits, max_budget)
   require no_mark_is_withheld(nodes), least_from(nodes, outline, 0) <= max_budget
+  require are_right_from(nodes, outline, limits, 0, steps_from, decisions)
+
+  spec steps = steps_from[0]
   claim steps.size > 0 and steps[0].budget == least_from(nodes, outline, 0)
+  claim are_best(nodes, outline, decisions, max_budget)
 
   best_starts_at_least(nodes, outline, 0, least_from(nodes, outline, 0))
   best_starts_at_least(nodes, outline, 0, steps[0].budget)
   prove value_for(steps, steps[0].budget) is not none
+  prove every budget in 0..=max_budget { lead_right(nodes, outline, decisions, 0, budget) } by {
+    limits_are_enough(nodes, outline, limits, decisions, 0, budget)
+  }
 }
 
 // Combining leaves out the totals that are too low for an Int, but the best is never among them.

@@ -2,6 +2,36 @@
 
 part of search
 
+// After its first step, a node's table has no more steps than there's budget to spare for the node.
+spec fn table_is_small(nodes: [Node], index: Int, steps: [Step], max_budget: Int) -> Bool {
+  require 0 <= index < nodes.size
+
+  is_spare(nodes, index, max_budget, steps.size - 1)
+}
+
+// Each entry after a node's first stands for 32 of the budget that's to spare for the node.
+spec fn decisions_are_small(
+  nodes: [Node],
+  index: Int,
+  decisions: Decisions,
+  max_budget: Int,
+) -> Bool {
+  require 0 <= index < nodes.size
+
+  is_spare(nodes, index, max_budget, 32 * (decisions.size() - 1))
+}
+
+spec fn tables_are_within_spare(
+  nodes: [Node],
+  outline: Outline,
+  steps_from: [List<Step>],
+  max_budget: Int,
+) -> Bool {
+  require outline.fits(nodes), steps_from.size == nodes.size + 1
+
+  every line, index in outline.order { table_is_small(nodes, index, steps_from[line], max_budget) }
+}
+
 pub spec fn are_within_spare(
   nodes: [Node],
   outline: Outline,
@@ -9,11 +39,11 @@ pub spec fn are_within_spare(
   max_budget: Int,
 ) -> Bool {
   outline.fits(nodes) and decisions.size == nodes.size and every line, index in outline.order {
-    is_spare(nodes, index, max_budget, 32 * (decisions[line].size() - 1))
+    decisions_are_small(nodes, index, decisions[line], max_budget)
   }
 }
 
-proof fn sizes_are_within_spare(
+proof fn both_are_small(
   nodes: [Node],
   outline: Outline,
   line: Int,
@@ -27,8 +57,8 @@ proof fn sizes_are_within_spare(
     can_reach(nodes, outline, line, max_budget, limit)
   require decisions.size() == 0
     or (steps.size > 0 and 32 * (decisions.size() - 1) <= limit - steps[0].budget)
-  claim is_spare(nodes, outline.order[line], max_budget, steps.size - 1)
-  claim is_spare(nodes, outline.order[line], max_budget, 32 * (decisions.size() - 1))
+  claim table_is_small(nodes, outline.order[line], steps, max_budget)
+  claim decisions_are_small(nodes, outline.order[line], decisions, max_budget)
 
   if steps.size > 0 {
     best_starts_at_least(nodes, outline, line, steps[0].budget)
