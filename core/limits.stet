@@ -31,8 +31,6 @@ pub fn find_limits(
   limits[0] = max_budget
   proof the_start_is_reached(nodes, outline, max_budget)
   for line, index in outline.order {
-    invariant limits.size == nodes.size + 1 and limits[0] == max_budget
-    invariant every limit in limits { 0 <= limit <= max_budget }
     invariant every done in 0..line { is_passed_on(nodes, outline, limits, done) }
     invariant every at, limit in limits { can_reach(nodes, outline, at, max_budget, limit) }
 

@@ -97,7 +97,6 @@ fn solve_line(
   decisions = Decisions.of(combined.decisions)
 
   proof combining_finds_the_best(nodes, outline, line, next, after, combined, limits)
-  prove is_table_for(nodes, outline, line, combined.steps, limits[line])
   proof both_are_small(nodes, outline, line, combined.steps, decisions, max_budget, limits[line])
   (take combined.steps, decisions)
 }

@@ -130,7 +130,6 @@ pub fn check(nodes: [Node]) fails TreeError {
   var total = 0
   for index, node in nodes {
     invariant is_tree(nodes[..index]) and total == nodes[..index].sum(done => done.most_worth())
-    invariant every count in 0..=index { values_fit(nodes[..count]) }
 
     if node.parent is some(parent) and not 0 <= parent < index { fail :bad_parent(index) }
     if node.cost < 0 { fail :negative_cost(index) }

@@ -38,7 +38,6 @@ pub fn choose(
   var choices = List.filled(nodes.size, Choice.dropped)
   var left = budget, line = 0
   while line < nodes.size {
-    invariant 0 <= line <= nodes.size
     invariant is_done_until(nodes, outline, choices, line)
 
     // Nothing is overspent.

@@ -56,5 +56,7 @@ pub proof fn a_whole_walk_is_acceptable(nodes: [Node], outline: Outline, choices
   claim is_acceptable(nodes, choices)
 
   minimums_stand_for_marks(nodes, choices)
+
+  // It obeys the bans, so it gives nothing away.
   bans_stand_for_withholding(nodes, choices)
 }

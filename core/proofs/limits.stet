@@ -86,13 +86,6 @@ proof fn choosing_reaches(
   }
 }
 
-proof fn spares_by(nodes: [Node], choices: [Choice], index: Int, budget: Int, amount: Int) {
-  require 0 <= index < nodes.size, rules.is_acceptable(nodes, choices)
-  require if nodes[index].parent is some(parent) { choices[parent] == :kept }
-  require total_cost(nodes, choices) + amount <= budget
-  claim is_spare(nodes, index, budget, amount)
-}
-
 // What's left at a line is to spare, but for what the marks from there on need.
 pub proof fn the_rest_is_spare(
   nodes: [Node],
@@ -116,6 +109,5 @@ pub proof fn the_rest_is_spare(
   } by {
     whole = finished(nodes, outline, choices, line)
     a_whole_walk_is_acceptable(nodes, outline, whole)
-    spares_by(nodes, whole, outline.order[line], budget, amount)
   }
 }
