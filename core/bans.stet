@@ -60,7 +60,8 @@ pub fn check_marks(nodes: [Node], bans: [Ban]) fails TreeError {
     error is :marked_but_withheld(index) and rules.is_first_withheld_mark(nodes, index)
   }
 
+  // The ban is tested first, so that most nodes don't have to be read.
   for index, node in nodes {
-    if node.mark is not none and bans[index] == :everything { fail :marked_but_withheld(index) }
+    if bans[index] == :everything and node.mark is not none { fail :marked_but_withheld(index) }
   }
 }

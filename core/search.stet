@@ -61,7 +61,7 @@ pub fn solve(nodes: [Node], outline: Outline, options: [Options], max_budget: In
 }
 
 // Makes one line's table and decisions, from the tables of the lines that its choices lead to.
-fn solve_line(
+inline fn solve_line(
   nodes: [Node],
   outline: Outline,
   options: [Options],
@@ -103,7 +103,12 @@ fn solve_line(
 
 // Tables are large, so once `line` has read one, it's only kept if the branch of an ancestor ends
 // there. In an outline that has the largest branches last, those are few however deep the tree is.
-fn release_tables(nodes: [Node], outline: Outline, line: Int, edit steps_from: [List<Step>]) {
+inline fn release_tables(
+  nodes: [Node],
+  outline: Outline,
+  line: Int,
+  edit steps_from: [List<Step>],
+) {
   proved require outline.fits(nodes), 0 <= line < nodes.size, steps_from.size == nodes.size + 1
 
   index = outline.order[line]
