@@ -1,7 +1,16 @@
 # subtree
-Chooses which parts of a tree to keep, summarize or drop, for the greatest value within a budget. A child needs its parent, and a summary stands in for a whole branch. Use it to fit an outline on a page, a nested report in a prompt, or a skill tree to a player's points. The answer is exact, and comes with the budgets at which a better one becomes possible.
+This package chooses which parts of a tree to keep, summarize or drop, for the greatest value within a budget. A child needs its parent, and a summary stands in for a whole branch. Use it to fit an outline on a page, a nested report in a prompt, or a skill tree to a player's points. The answer is exact, and comes with the budgets at which a better one becomes possible. It's written in Stet, and other languages can call it too, such as [Python](#from-python) and [JavaScript](#from-javascript).
 
-Add it to a program with `stet add PATH/TO/THIS/FOLDER local/subtree`.
+## Trimming a tree
+Make a program, and add the package to it:
+
+```sh
+stet new report tool empty
+cd report
+stet add PATH/TO/THIS/FOLDER local/subtree
+```
+
+You plan once for a tree, and can then trim it to any budget that the plan covers. This example fits a report into a budget of 10. Save it as src/main.stet, and run it with `stet run src/main.stet`.
 
 ```stet
 import local/subtree { Node, Plan, Summary }
@@ -29,7 +38,7 @@ Report
   Methods (summary)
 Budgets that matter: [0, 2, 7, 8, 12]
 ```
-demo/main.stet is a longer example. To build and run it: `stet build demo/main.stet -o tmp/demo && tmp/demo`.
+For a longer example, run `stet run demo/main.stet` in this package's folder.
 
 ## The tree
 A tree is a list of nodes. Your own data stays with you, and results refer to it by index.
@@ -39,17 +48,16 @@ A tree is a list of nodes. Your own data stays with you, and results refer to it
 - `mark` is optional. It says that the node can't be cut: see [Marks](#marks).
 - `is_withheld` is optional. It says that the node mustn't be seen: see [Withholding](#withholding).
 
-| Call | What it gives |
-|-|-|
-| `Plan(nodes, max_budget)` | The answers for every budget up to `max_budget`, or for all budgets if that's left out. It fails with a `TreeError` for a bad parent, a negative cost, or positive values that add up to more than an Int holds, taking the greater of each node's own and its summary's. Marks add four more reasons, below. |
-| `plan.trim(budget)` | The best trimmed tree that meets every mark and gives away nothing withheld: its `cost`, its `value`, its `parts` in the order of an outline, and `choices`, which says whether each node was `:kept`, `:summarized` or `:dropped`. It fails with `BeyondPlan` above `max_budget`, and with `BudgetTooSmall` below the least budget. |
-| `plan.least_budget()` | The smallest cost of any such trimmed tree, or 0 if there are no marks. |
-| `plan.steps()` | The least budget, and then each budget up to `max_budget` at which the best value rises, with that value. |
-| `plan.next_step(budget)` | The first of those steps above a budget, or none. |
+## The calls
+- `Plan(nodes, max_budget)` works out the answers for every budget up to `max_budget`, or for all budgets if that's left out.
+- `plan.trim(budget)` gives the best trimmed tree that meets every mark and gives away nothing withheld. That has a `cost`, a `value`, its `parts` in the order of an outline, and `choices`, which says whether each node was `:kept`, `:summarized` or `:dropped`.
+- `plan.least_budget()` gives the smallest cost of any such trimmed tree, which is 0 if there are no marks.
+- `plan.steps()` lists the least budget, and then each budget up to `max_budget` at which the best value rises. Each comes with its value.
+- `plan.next_step(budget)` gives the first of those steps above a budget, or none.
+
+Only `Plan` and `trim` can fail, and [Refusals](#refusals) says when.
 
 To draw the trimmed tree, list `parts` in order and indent each by its `depth`, as the example does. Siblings are in the order that they have in your list.
-
-A budget can't be negative, so check one that comes from outside with `Budget.of(number)`.
 
 ## Marks
 A node may carry one mark, with or without a summary, and whatever its value. Every result meets every mark, even if that makes its value negative. A mark asks nothing of the node's children.
@@ -89,12 +97,6 @@ fn main() {
 10 points: Basics, Archery, Magic
 ```
 
-If a tree has none of the faults above, `Plan` fails with the first of these `TreeError`s that applies:
-1. `:values_too_negative`, if the negative values of the marked nodes and their ancestors add up to less than an Int holds. Each node counts once, at the lesser of its own value and its summary's.
-2. `:marked_but_withheld(index)`, for the first marked node that's withheld, or is below one that is.
-3. `:least_budget_too_large`, if the least budget is more than an Int holds.
-4. `:max_budget_too_small(max_budget, least_budget)`, if the least budget is above `max_budget`.
-
 ## Withholding
 Set `is_withheld` on a node that this reader mustn't see. At every budget it's dropped, along with everything below it. Its ancestors may be kept, but are never summarized, since a summary could give it away. Every node keeps its index. Other languages have the same field, which JavaScript spells `isWithheld`.
 
@@ -116,7 +118,7 @@ fn main() {
 9: [kept, dropped, kept]
 ```
 
-A withheld branch is still checked for faults. No mark in one can be met, so `Plan` refuses that too: clear the mark if this reader can do without the node. Marks elsewhere are met as usual, but `:must_be_covered` may need a larger budget, with fewer summaries to choose from.
+No mark in a withheld branch can be met, so clear the mark if this reader can do without the node. Marks elsewhere are met as usual, but `:must_be_covered` may need a larger budget, with fewer summaries to choose from.
 
 ### A misspelled field can show a secret
 JavaScript and `json.decode` ignore a field that they don't know, since it may be your own data. A node whose field is misspelled is then **not withheld, and nothing tells you.** Python refuses an unknown field.
@@ -168,6 +170,22 @@ fn main() {
 Refused: "nodes[0]": line 1: isWithheld isn't allowed here. Did you mean is_withheld?
 ```
 
+## Refusals
+`Plan` fails with a `TreeError`. It first goes through the nodes in order, including any that are withheld or can't be afforded, and stops at the first of these *faults* that it meets:
+- `:bad_parent(index)` means that the node's parent isn't an earlier node.
+- `:negative_cost(index)` means that the node or its summary has a negative cost.
+- `:values_too_large` means that the positive values add up to more than an Int holds. Each node counts once, at the greater of its own value and its summary's.
+
+A tree with no fault can still be refused because of its marks, with the first of these that applies:
+1. `:values_too_negative` means that the negative values of the marked nodes and their ancestors add up to less than an Int holds. Each node counts once, at the lesser of its own value and its summary's.
+2. `:marked_but_withheld(index)` names the first marked node that's withheld, or is below one that is.
+3. `:least_budget_too_large` means that the least budget is more than an Int holds.
+4. `:max_budget_too_small(max_budget, least_budget)` means that the least budget is above `max_budget`.
+
+`trim` fails with `BeyondPlan` for a budget above `max_budget`, and with `BudgetTooSmall` for one below the least budget.
+
+A budget can't be negative. That's checked at run time as a mistake of the caller's, so test one that comes from outside with `Budget.of(number)`.
+
 ## From Python
 `stet build --lib python -o dist/python` writes a wheel to install.
 ```python
@@ -214,14 +232,20 @@ console.log(total);
 
 A plan has to be freed in C too, and so in Go, by `subtree_drop_Plan`. So does each trimmed tree there, by `subtree_drop_Trimmed`. Stet, Python and Rust free both for you.
 
-## Speed
-Planning combines tables of the best value per budget, from the leaves upward, and a tree may be of any depth. Each node takes time in proportion to the number of budgets at which the value rises in the tables that it combines.
+## Time and memory
+Planning does nearly all of the work, so that trimming is fast. It makes a table for each node, from the leaves upward, with a step for each budget at which the best value rises. A tree may be of any depth.
 
-It only looks at those within the budget that's *to spare* for it, which is what's left of `max_budget` once its ancestors are kept and the marks are met as cheaply as they can be. So at worst, planning takes time in proportion to the number of nodes times the budget to spare. Budget that has to go on ancestors or marks adds no time or memory, whatever the order of siblings, and the nodes under one that can't fit take next to none.
+A node's table only covers the budget that's *to spare* for it, which is what's left of `max_budget` once its ancestors are kept and the marks are met as cheaply as they can be. So at worst, planning takes time in proportion to the number of nodes times the budget to spare. Budget that has to go on ancestors or marks adds no time or memory, whatever the order of siblings.
 
-**A plan with few steps can still be slow,** since a table may be large and never be the best choice. With a `max_budget` of 100,000, 10,000 sections take 5 s even if their root's summary beats them all, so that there are two steps. Give the smallest `max_budget` that you need: with large, irregular costs and values and no limit, a table can double with each node.
+Few tables are held at once, but a plan keeps every node's best choices. Those take 9 bytes for each budget at which the choice changes, or about 2 bits for each unit of budget to spare if that's less.
 
-**Unless another language is named, times and memory here are for a native Stet program,** made by `stet build` and run on one core of an AMD EPYC server. These are the slowest of the five shapes of random tree that bench/main.stet times:
+### Keeping a plan cheap
+- **Give the smallest `max_budget` that you need.** With large, irregular costs and values and no `max_budget`, a table can double with each node, so that 24 nodes take 700 MB. Even a plan with few steps can be slow, since a table may be large and never be the best choice. With a `max_budget` of 100,000, 10,000 sections take 5 s even if their root's summary beats them all.
+- **Count costs in the coarsest unit that you can.** With a `max_budget` of 10,000, a tree of 10,000 nodes whose choices all flip at every step takes 32 MB. With its costs and `max_budget` 1,000 times as large, it takes 900 MB.
+- **Set limits if the tree or the budget comes from outside,** since planning has none of its own on time or memory. Cap `max_budget`, or plan inside `tasks.isolated` with limits. In Python, `with stet_subtree.limits(memory=64 << 20):` makes a call that needs more raise `TooLarge`.
+
+### Measured times
+Unless another language is named, times and memory on this page are for a native Stet program, made by `stet build` and run on one core of an AMD EPYC server. Each row here is for the slowest of the five shapes of random tree that bench/main.stet times.
 
 | Nodes | `max_budget` | Planning | Memory |
 |-:|-:|-:|-:|
@@ -230,7 +254,7 @@ It only looks at those within the budget that's *to spare* for it, which is what
 | 10,000 | 100,000 | 10 s | 31 MB |
 | 1,000,000 | 1,000 | 11 s | 240 MB |
 
-**Other languages can be much slower.** Plain JavaScript plans about 7 times as slowly, and a large `trim` can take 70 times as long where its result has to be copied out. These are for a tree like the last one above, and for a `trim` that keeps a million nodes, on the same machine:
+**Other languages can be much slower.** Plain JavaScript plans about 7 times as slowly, and a large `trim` can take 70 times as long where its result has to be copied out. These times are for planning a million nodes with a `max_budget` of 1,000, and for a `trim` that keeps a million nodes, on the same machine.
 
 | Called from | Planning | `trim` |
 |-|-:|-:|
@@ -239,11 +263,7 @@ It only looks at those within the budget that's *to spare* for it, which is what
 | Wasm, in Node 20 | 37 s | 0.1 to 0.7 s |
 | Plain JavaScript, in Node 20 | 71 s | 0.5 s |
 
-The largest plan took about twice the memory from Python and Wasm, and five times in plain JavaScript, counting the caller's nodes. Machines and engines differ, so time your own trees.
-
-Planning has no limit of its own on time or memory, and 24 such nodes take 700 MB. If the tree or the budget comes from outside, cap `max_budget`, or plan inside `tasks.isolated` with limits. In Python, `with stet_subtree.limits(memory=64 << 20):` makes such a call raise `TooLarge`.
-
-Memory also grows with how often a node's best choice changes with the budget. A plan keeps 9 bytes for each change, or about 2 bits for each unit of budget to spare if that's less. A tree built so that every choice flips at every step takes 32 MB at the second size above. With its costs and `max_budget` 1,000 times as large it takes 900 MB, so count costs in the coarsest unit that you can.
+Planning a million nodes took about twice the memory from Python and Wasm, and five times in plain JavaScript, counting the caller's nodes. Machines and engines differ, so time your own trees.
 
 ## What's proved
 These hold for every tree, and every budget that a plan covers. A trimming is called *acceptable* here if it keeps the first four rules.
@@ -259,8 +279,8 @@ These hold for every tree, and every budget that a plan covers. A trimming is ca
 - A result is the same from one step until the next, and doesn't depend on `max_budget`.
 - `parts` has each kept or summarized node once, and nothing else.
 - A part's `depth` is the number of its node's ancestors. Listed in order and indented by `depth`, every part is under its own parent. Siblings stay in their given order, and so do roots.
-- `Plan` and `trim` fail in just the cases listed in [The tree](#the-tree) and [Marks](#marks). A budget is only called too small if nothing within it is acceptable.
-- A `TreeError` names the tree's first fault or, if it has none, the first refusal in the list under Marks that applies. Each budget that a failure gives is right.
+- `Plan` and `trim` fail in just the cases listed in [Refusals](#refusals). A budget is only called too small if nothing within it is acceptable.
+- A `TreeError` names the tree's first fault or, if it has none, the first of the other four refusals that applies. Each budget that a failure gives is right.
 - All five calls always end, and never panic or overflow, given enough memory.
 
 Three bounds on memory are proved too. They count tables and entries, and not bytes:
@@ -268,13 +288,16 @@ Three bounds on memory are proved too. They count tables and entries, and not by
 - A node's table has at most `spare + 1` steps, where `spare` is `max_budget` less the cost of the cheapest acceptable trimming that keeps the node's ancestors, or 0 if none fits.
 - A plan keeps each node's choices in at most `spare / 32 + 1` entries, however often they change.
 
-The claims are in subtree.stet and proved.stet, in the terms of core/rules.stet and core/trimming.stet. The bounds on tables are in core/search.stet.
+The claims are in subtree.stet and proved.stet, in the terms of core/rules.stet and core/trimming.stet. The bounds on memory are invariants of `solve`, in core/search.stet.
 
-## What isn't proved
-- Time, and memory in bytes, are only tested. test/memory.stet plans 22 trees of about 10,000 nodes, eight of them marked and five partly withheld, with tables of up to 10,001 steps, and fails if one takes over 100 MB or 20 s. They take at most 32 MB and about 1 s today. It also checks that no table grows for a withheld branch. test/spare.stet plans 15 trees of up to about 40,000 nodes whose budget nearly all goes on marks or ancestors, and fails if one takes over 100 MB or 2 s.
-- The proofs don't cover passing values to and from another language. Calls from Python are tested. From JavaScript and Wasm only this page's examples are, and calls from Rust and C aren't. Nothing in the package catches [a misspelled field](#a-misspelled-field-can-show-a-secret). JavaScript throws `AnswerLost` for an answer with a number of 2^53 or more.
+## What's only tested
+- Time, and memory in bytes, are only tested. Large trees of many shapes are planned under limits on both.
+- Passing values to and from another language is tested for Python. For JavaScript and Wasm only this page's examples are tested, and for Rust and C nothing is.
+- The wording of errors is only tested, and so is the rule that a plan with no `max_budget` covers every budget.
+
+As a check on the claims themselves, the tests also compare results with a slow model that tries every way to trim a small tree. To run the proofs and then the tests, use `stet prove --thorough` and `stet test --thorough --scripts`.
+
+## What isn't promised
+- Nothing in the package catches [a misspelled field](#a-misspelled-field-can-show-a-secret).
 - Withholding keeps a branch out of a result, but doesn't hide that it's there. `choices` has an entry for each of its nodes, and its size can decide a tie.
-- Also only tested: that a `max_budget` that's left out covers every budget, and the wording of errors.
-- That a budget isn't negative is checked at run time.
-
-As a check on the claims themselves, the tests compare results with a model that tries every way to trim a tree of up to 8 nodes, with and without marks and withheld nodes, and draw the parts of trees of 300 nodes as a caller would. From Python, they compare marked trees whose numbers are near an Int's limits with exact arithmetic.
+- JavaScript throws `AnswerLost` for an answer with a number of 2^53 or more.
